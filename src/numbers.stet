@@ -9,6 +9,9 @@ pub type Millimeters = Decimal(4)
 pub type Clearance = Millimeters where it >= 0
 pub type Length = Millimeters where it > 0
 
+// Every price is in the same currency, which the library doesn't name.
+pub type Money = Decimal(2) where it >= 0
+
 pub data TooLarge {}
 
 TooLarge is Shown {
@@ -20,4 +23,16 @@ pub fn product(a: Count, b: Count) -> Count {
   claim fails == (a * b > Int.max_value())
 
   a.checked_mul(b) else fail TooLarge {}
+}
+
+pub fn add_money(a: Money, b: Money) -> Money {
+  claim if succeeds { result == a + b }
+
+  a.checked_add(b) else fail TooLarge {}
+}
+
+pub fn times(price: Money, count: Count) -> Money {
+  claim if succeeds { result.units == price.units * count }
+
+  Money.units(product(price.units, count))
 }

@@ -1,0 +1,180 @@
+// Chooses the manufacturing class and the panel that make the bare boards for the least money.
+
+import ./numbers { Length, Money, Positive, add_money, times }
+import ./panels { Layout, Outline, Panel, best_layout, grid_fits }
+
+// The smallest features that a board has, or that a class can make.
+pub data Features { trace: Length, spacing: Length, drill: Length }
+
+pub data Board {
+  size: Outline,
+  layers: Positive,
+  smallest: Features,
+  processes: List<Text> = [],  // Special work that it needs, such as "via in pad".
+}
+
+pub data Class { smallest: Features, processes: List<Text> = [], prices: List<PanelPrice> }
+
+// A row of a class's price table. A class makes only the layer counts and panels that it lists.
+pub data PanelPrice { layers: Positive, panel: Text, tooling: Money, per_panel: Money }
+
+// The factory's panels and classes, by name.
+pub data BoardShop { panels: Map<Text, Panel>, classes: Map<Text, Class> }
+  where every _, class in classes {
+    every price in class.prices { panels.has(price.panel) }
+  }, "has a price for a panel that isn't in its list of panels"
+
+// A way to make a run's bare boards.
+pub data Fabrication {
+  class: Text,
+  price: PanelPrice,
+  layout: Layout,
+  panels: Positive,
+  panels_cost: Money,
+}
+
+// Why a class can't make a board.
+pub type Shortfall = trace | spacing | drill | process(Text) | layers | size
+
+pub data NoClass { shortfalls: Map<Text, Shortfall> }
+
+NoClass is Shown {
+  fn text(self) -> Text {
+    reasons = @shortfalls.map((class, shortfall) => "{class} {shortfall.describe()}")
+    if reasons.is_empty() { return "the factory lists no classes" }
+    "no class can make this board: {reasons.join("; ")}"
+  }
+}
+
+fn Shortfall.describe(self) -> Text {
+  match self {
+    :trace => "needs wider traces"
+    :spacing => "needs wider spacing"
+    :drill => "needs larger holes"
+    :process(process) => "doesn't offer {process}"
+    :layers => "has no price for that many layers"
+    :size => "has no panel that's large enough"
+  }
+}
+
+pub spec fn supports(class: Class, board: Board) -> Bool {
+  class.smallest.trace <= board.smallest.trace
+    and class.smallest.spacing <= board.smallest.spacing
+    and class.smallest.drill <= board.smallest.drill
+    and every process in board.processes { class.processes.has(process) }
+}
+
+fn Class.missing_feature(self, board: Board) -> Shortfall? {
+  claim (result is none) == supports(self, board)
+
+  if board.smallest.trace < @smallest.trace { return :trace }
+  if board.smallest.spacing < @smallest.spacing { return :spacing }
+  if board.smallest.drill < @smallest.drill { return :drill }
+  :process(try board.processes.first_where(process => not @processes.has(process)))
+}
+
+// Explains a class that turned out to have no way to make the board.
+fn Class.shortfall(self, board: Board) -> Shortfall {
+  @missing_feature(board)
+    else if @prices.any(price => price.layers == board.layers) { :size } else { :layers }
+}
+
+pub spec fn exact_cost(plan: Fabrication) -> Int {
+  plan.price.tooling.units + plan.panels_cost.units
+}
+
+// Whether a plan has just enough panels for the run, and pays for each.
+pub spec fn holds_run(plan: Fabrication, shop: BoardShop, board: Board, quantity: Int) -> Bool {
+  layout = plan.layout
+  plan.price.layers == board.layers
+    and shop.panels.get(plan.price.panel) is some(panel)
+    and grid_fits(layout.columns, layout.rows, layout.is_rotated, board.size, panel)
+    and layout.boards == layout.columns * layout.rows
+    and (plan.panels - 1) * layout.boards < quantity <= plan.panels * layout.boards
+    and plan.panels_cost.units == plan.panels * plan.price.per_panel.units
+}
+
+// Whether it also uses a class that supports the board, at one of that class's own prices.
+pub spec fn makes_run(plan: Fabrication, shop: BoardShop, board: Board, quantity: Int) -> Bool {
+  shop.classes.get(plan.class) is some(class)
+    and supports(class, board)
+    and class.prices.has(plan.price)
+    and holds_run(plan, shop, board, quantity)
+}
+
+spec fn is_no_dearer(best: Fabrication?, other: Fabrication) -> Bool {
+  best is some(plan) and exact_cost(plan) <= exact_cost(other)
+}
+
+// Returns none if the price is for other layers, or the board is too big for its panel.
+fn BoardShop.plan_at(
+  self,
+  class: Str,
+  price: PanelPrice,
+  board: Board,
+  quantity: Positive,
+) -> Fabrication? {
+  claim if succeeds and result is some(plan) {
+    plan.class == class and plan.price == price and holds_run(plan, self, board, quantity)
+  }
+
+  claim if succeeds {
+    every other: Fabrication {
+      if other.price == price and holds_run(other, self, board, quantity) {
+        is_no_dearer(result, other)
+      }
+    }
+  }
+
+  if price.layers != board.layers { return none }
+  panel = @panels.get(price.panel) else panic("every price's panel is listed")
+  layout = best_layout(board.size, panel)
+  if layout.boards == 0 { return none }
+  panels = quantity.ceil_div(layout.boards)
+  Fabrication { class, price, layout, panels, panels_cost: times(price.per_panel, panels) }
+}
+
+fn Fabrication.cost(self) -> Money { add_money(@price.tooling, @panels_cost) }
+
+// Returns the way with the least cost of tooling plus panels, and of those, the first that's
+// listed.
+pub fn BoardShop.cheapest(self, board: Board, quantity: Positive) -> Fabrication {
+  claim if succeeds { makes_run(result, self, board, quantity) }
+  claim if succeeds {
+    every other: Fabrication {
+      if makes_run(other, self, board, quantity) { exact_cost(result) <= exact_cost(other) }
+    }
+  }
+
+  claim if fails NoClass(_) {
+    every other: Fabrication { not makes_run(other, self, board, quantity) }
+  }
+
+  var best: Fabrication? = none
+  for name, class in @classes {
+    invariant every other: Fabrication {
+      if makes_run(other, self, board, quantity) and not _rest.has(other.class) {
+        is_no_dearer(best, other)
+      }
+    }
+
+    if class.missing_feature(board) is not none { continue }
+    spec earlier = best
+    for at, price in class.prices {
+      invariant if earlier is some(plan) { is_no_dearer(best, plan) }
+      invariant every other: Fabrication {
+        if class.prices[..at].has(other.price) and holds_run(other, self, board, quantity) {
+          is_no_dearer(best, other)
+        }
+      }
+
+      plan = @plan_at(name, price, board, quantity) else continue
+      if best is some(rival) and rival.cost() <= plan.cost() { continue }
+      best = plan
+    }
+  }
+
+  best else fail NoClass {
+    shortfalls: Map.of_pairs(@classes.map((name, class) => (name, class.shortfall(board)))),
+  }
+}

@@ -1,0 +1,74 @@
+// Four of these fit on the small panel, and sixteen on the large one.
+const board = Board {
+  size: Outline { width: 50, height: 50 },
+  layers: 2,
+  smallest: Features { trace: 0.15, spacing: 0.15, drill: 0.3 },
+}
+
+// The fine class has dearer tooling, but it alone has the large panel.
+const shop = BoardShop {
+  panels: Map.of_pairs([
+    ("small", Panel { width: 112, height: 112, border: 5, gap: 2 }),
+    ("large", Panel { width: 216, height: 216, border: 5, gap: 2 }),
+  ]),
+  classes: Map.of_pairs([
+    (
+      "fine",
+      Class {
+        smallest: Features { trace: 0.1, spacing: 0.1, drill: 0.2 },
+        processes: ["via in pad"],
+        prices: [
+          PanelPrice { layers: 2, panel: "large", tooling: 60, per_panel: 20 },
+          PanelPrice { layers: 4, panel: "small", tooling: 90, per_panel: 25 },
+        ],
+      },
+    ),
+    (
+      "standard",
+      Class {
+        smallest: Features { trace: 0.15, spacing: 0.15, drill: 0.3 },
+        prices: [PanelPrice { layers: 2, panel: "small", tooling: 20, per_panel: 10 }],
+      },
+    ),
+  ]),
+}
+
+test "a feature that's exactly at a class's limit is supported" {
+  plan = shop.cheapest(board, 5)
+  expect (plan.class, plan.panels, plan.panels_cost) == ("standard", 2, 20)
+}
+
+test "one feature is enough to need a finer class" {
+  demanding = each(
+    Board { ..board, smallest: Features { ..board.smallest, trace: 0.1499 } },
+    Board { ..board, smallest: Features { ..board.smallest, spacing: 0.1499 } },
+    Board { ..board, smallest: Features { ..board.smallest, drill: 0.2999 } },
+    Board { ..board, processes: ["via in pad"] },
+    Board { ..board, layers: 4 },
+  )
+  expect shop.cheapest(demanding, 5).class == "fine"
+}
+
+test "dearer tooling pays off in a larger run, and a tie goes to the first class" {
+  expect shop.cheapest(board, 28).class == "standard"  // 90.00 against 100.00
+  expect shop.cheapest(board, 29).class == "fine"      // Both cost 100.00.
+  expect shop.cheapest(board, 64).class == "fine"      // 140.00 against 180.00
+}
+
+fn refusal(impossible: Board) -> Text {
+  _ = shop.cheapest(impossible, 5) catch e { return "{e}" }
+  "accepted"
+}
+
+test "a refusal says what stops each class" {
+  expect refusal(Board { ..board, smallest: Features { trace: 0.1, spacing: 0.09, drill: 0.3 } })
+    == "no class can make this board: fine needs wider spacing; standard needs wider traces"
+  expect refusal(Board { ..board, layers: 4, size: Outline { width: 150, height: 50 } })
+    == "no class can make this board: fine has no panel that's large enough; "
+      + "standard has no price for that many layers"
+  expect refusal(Board {
+    ..board,
+    smallest: Features { ..board.smallest, drill: 0.2 },
+    processes: ["flex"],
+  }) == "no class can make this board: fine doesn't offer flex; standard needs larger holes"
+}
