@@ -12,10 +12,21 @@ pub type Length = Millimeters where it > 0
 // Every price is in the same currency, which the library doesn't name.
 pub type Money = Decimal(2) where it >= 0
 
+// A resistor or a solder joint costs a fraction of a cent.
+pub type UnitPrice = Decimal(5) where it >= 0
+pub type Percent = Decimal(2) where it >= 0
+
 pub data TooLarge {}
 
 TooLarge is Shown {
   fn text(self) -> Text { "a count or an amount is too large to work out" }
+}
+
+pub fn add(a: Count, b: Count) -> Count {
+  claim if succeeds { result == a + b }
+  claim fails == (a + b > Int.max_value())
+
+  a.checked_add(b) else fail TooLarge {}
 }
 
 pub fn product(a: Count, b: Count) -> Count {
@@ -35,4 +46,22 @@ pub fn times(price: Money, count: Count) -> Money {
   claim if succeeds { result.units == price.units * count }
 
   Money.units(product(price.units, count))
+}
+
+// The cost of several units, rounded up to the cent.
+pub fn extended(price: UnitPrice, count: Count) -> Money {
+  claim if succeeds {
+    (result.units - 1) * 1000 < price.units * count <= result.units * 1000
+  }
+
+  Money.units(price.units.mul_div(count, 1000, :ceiling) else fail TooLarge {})
+}
+
+// A percentage of a count, rounded up.
+pub fn percent_of(percent: Percent, count: Count) -> Count {
+  claim if succeeds {
+    (result - 1) * 10_000 < percent.units * count <= result * 10_000
+  }
+
+  percent.units.mul_div(count, 10_000, :ceiling) else fail TooLarge {}
 }
