@@ -16,9 +16,9 @@ pub data Packaging { loading: Money, lost: Count = 0 }
 pub data Need { placed: Count, spares: Count, loads: Count }
 
 pub data Purchase {
+  need: Need,
   offer: Offer,
-  placed: Count,
-  spares: Count,  // This includes the parts that are lost in loading.
+  spares: Count,  // This adds the parts that are lost in loading to the need's spares.
   bought: Count,
   cost: Money,
   loading: Money,
@@ -28,9 +28,9 @@ pub data Purchase {
 pub spec fn covers(purchase: Purchase, need: Need, packagings: Map<Text, Packaging>) -> Bool {
   offer = purchase.offer
   packagings.get(offer.packaging) is some(packaging)
-    and purchase.placed == need.placed
+    and purchase.need == need
     and purchase.spares == need.spares + need.loads * packaging.lost
-    and purchase.bought >= purchase.placed + purchase.spares
+    and purchase.bought >= need.placed + purchase.spares
     and purchase.bought >= offer.minimum
     and purchase.bought % offer.multiple == 0
     and (purchase.cost.units - 1) * 1000
@@ -69,8 +69,8 @@ fn Offer.purchase(self, need: Need, packagings: Map<Text, Packaging>) -> Purchas
   spares = add(need.spares, product(need.loads, packaging.lost))
   bought = @smallest_order(add(need.placed, spares))
   Purchase {
+    need,
     offer: self,
-    placed: need.placed,
     spares,
     bought,
     cost: extended(@each, bought),

@@ -17,8 +17,14 @@ fn buy(placed: Count, loads: Count = 1) -> Purchase {
 }
 
 test "a small run buys the minimum, in whole packs" {
-  expect buy(1)
-    == Purchase { offer: offers[0], placed: 1, spares: 15, bought: 30, cost: 3, loading: 3 }
+  expect buy(1) == Purchase {
+    need: Need { placed: 1, spares: 5, loads: 1 },
+    offer: offers[0],
+    spares: 15,
+    bought: 30,
+    cost: 3,
+    loading: 3,
+  }
 }
 
 test "spares and loading losses can take another pack" {

@@ -1,0 +1,111 @@
+// Counts the solder joints, machine setups and spare parts that a parts list needs.
+
+import ./lookup { listed }
+import ./numbers { Count, Money, Percent, Positive, UnitPrice, add, percent_of, product }
+import ./purchasing { Need, Offers, Packaging, Purchase, cheapest_purchase, covers, exact_outlay }
+
+// `top` and `bottom` are how many go on that side of one board. Each pin makes one solder joint.
+pub data Part { package: Text, pins: Positive, top: Count = 0, bottom: Count = 0, offers: Offers }
+  where top > 0 or bottom > 0, "has to be placed on the top or the bottom"
+
+pub type Mount = surface | through_hole
+
+pub data Package {
+  mount: Mount,
+  per_joint: UnitPrice,
+  spare_percent: Percent,
+  minimum_spares: Count,
+}
+
+// The three charges are each for one side of the board.
+pub data AssemblyLine {
+  stencil: Money,
+  surface_setup: Money,
+  through_hole_setup: Money,
+  packages: Map<Text, Package>,
+  packagings: Map<Text, Packaging>,
+}
+
+// The work on one board for the parts with one kind of mount. Each side that has any needs a setup.
+pub data Work { joints: Count, soldering: UnitPrice, sides: Count }
+
+pub fn AssemblyLine.work(self, parts: Map<Text, Part>, mount: Mount) -> Work {
+  var joints: Count = 0, soldering: Count = 0, has_top = false, has_bottom = false
+  for _, part in parts {
+    package = listed(@packages, :package, part.package)
+    if package.mount != mount { continue }
+    part_joints = product(part.pins, add(part.top, part.bottom))
+    joints = add(joints, part_joints)
+    soldering = add(soldering, product(package.per_joint.units, part_joints))
+    has_top = has_top or part.top > 0
+    has_bottom = has_bottom or part.bottom > 0
+  }
+
+  Work { joints, soldering: UnitPrice.units(soldering), sides: count_sides(has_top, has_bottom) }
+}
+
+fn count_sides(has_top: Bool, has_bottom: Bool) -> Count { [has_top, has_bottom].count(it => it) }
+
+// Whether this is what a run needs of a part. The spares are the package's percentage, rounded up,
+// or its minimum if that's more. Through-hole parts are put in by hand, so they're never loaded.
+pub spec fn is_need(need: Need, part: Part, package: Package, quantity: Int) -> Bool {
+  sides = if part.top > 0 and part.bottom > 0 { 2 } else { 1 }
+  need.placed == (part.top + part.bottom) * quantity
+    and need.spares
+      == max(package.minimum_spares, (need.placed * package.spare_percent.units + 9999) / 10_000)
+    and need.loads == if package.mount == :surface { sides } else { 0 }
+}
+
+fn Part.need(self, package: Package, quantity: Positive) -> Need {
+  claim if succeeds { is_need(result, self, package, quantity) }
+
+  placed = product(add(@top, @bottom), quantity)
+  spares = max(package.minimum_spares, percent_of(package.spare_percent, placed))
+  loads = match package.mount {
+    :surface => count_sides(@top > 0, @bottom > 0)
+    :through_hole => 0
+  }
+
+  Need { placed, spares, loads }
+}
+
+// Whether a purchase from one of a part's offers covers what a run needs of that part.
+pub spec fn supplies(purchase: Purchase, part: Part, line: AssemblyLine, quantity: Int) -> Bool {
+  line.packages.get(part.package) is some(package)
+    and is_need(purchase.need, part, package, quantity)
+    and part.offers.has(purchase.offer)
+    and covers(purchase, purchase.need, line.packagings)
+}
+
+fn AssemblyLine.buy_part(self, part: Part, quantity: Positive) -> Purchase {
+  claim if succeeds { supplies(result, part, self, quantity) }
+  claim if succeeds {
+    every other: Purchase {
+      if supplies(other, part, self, quantity) { exact_outlay(result) <= exact_outlay(other) }
+    }
+  }
+
+  need = part.need(listed(@packages, :package, part.package), quantity)
+  cheapest_purchase(part.offers, need, @packagings)
+}
+
+// Returns a purchase for each part, by its name.
+pub fn AssemblyLine.buy_parts(
+  self,
+  parts: Map<Text, Part>,
+  quantity: Positive,
+) -> Map<Text, Purchase> {
+  claim if succeeds {
+    every name, part in parts {
+      result.get(name) is some(purchase) and supplies(purchase, part, self, quantity)
+    }
+  }
+
+  claim if succeeds {
+    every name, _ in result { parts.has(name) }
+  }
+
+  var purchases = Map<Text, Purchase>()
+  for name, part in parts { purchases[name] = @buy_part(part, quantity) }
+  purchases
+}
