@@ -1,0 +1,104 @@
+// Prices a run of assembled circuit boards. `quote` is the library's entry point.
+
+import ./assembly { AssemblyLine, Part, Work, supplies }
+import ./bill { Bill }
+import ./fabrication { Board, BoardShop, Fabrication, NoClass, exact_cost, makes_run }
+import ./numbers { Money, Positive, add, add_money, extended, times }
+import ./purchasing { Purchase }
+
+pub data Job { board: Board, parts: Map<Text, Part>, quantities: Quantities }
+
+pub type Quantities = List<Positive> where it.size > 0, "needs at least one quantity"
+
+pub data Factory { fabrication: BoardShop, assembly: AssemblyLine }
+
+// The price of one run. Both bills are for the whole run, and a job's bills have the same charges
+// in the same order at every quantity, even those that come to nothing.
+pub data Quote {
+  quantity: Positive,
+  fabrication: Fabrication,
+  surface: Work,
+  through_hole: Work,
+  purchases: Map<Text, Purchase>,
+  one_time: Bill,
+  per_board: Bill,
+  total: Money,
+}
+
+// The total for each board, to the nearest cent.
+pub fn Quote.each(self) -> Money { @total.div(@quantity, :half_up) }
+
+// What a run's purchases cost, by what becomes of the parts.
+data PartCosts { placed: Money = 0, spare: Money = 0, leftover: Money = 0, loading: Money = 0 }
+
+fn part_costs(purchases: Map<Text, Purchase>) -> PartCosts {
+  var costs = PartCosts {}
+  for _, purchase in purchases {
+    // Each share is the difference of two rounded costs, so the three add up to what's paid.
+    placed = extended(purchase.offer.each, purchase.need.placed)
+    with_spares = extended(purchase.offer.each, add(purchase.need.placed, purchase.spares))
+    costs.placed = add_money(costs.placed, placed)
+    costs.spare = add_money(costs.spare, with_spares - placed)
+    costs.leftover = add_money(costs.leftover, purchase.cost - with_spares)
+    costs.loading = add_money(costs.loading, purchase.loading)
+  }
+
+  costs
+}
+
+pub spec fn is_sound(run: Quote, job: Job, factory: Factory) -> Bool {
+  makes_run(run.fabrication, factory.fabrication, job.board, run.quantity)
+    and (every other: Fabrication {
+      if makes_run(other, factory.fabrication, job.board, run.quantity) {
+        exact_cost(run.fabrication) <= exact_cost(other)
+      }
+    })
+    and (every name, part in job.parts {
+      run.purchases.get(name) is some(purchase)
+        and supplies(purchase, part, factory.assembly, run.quantity)
+    })
+    and run.total.units == (run.one_time.items + run.per_board.items).sum(item => item.amount.units)
+}
+
+fn quote_run(job: Job, factory: Factory, quantity: Positive) -> Quote {
+  claim if succeeds {
+    result.quantity == quantity and is_sound(result, job, factory)
+  }
+
+  line = factory.assembly
+  fabrication = factory.fabrication.cheapest(job.board, quantity)
+  surface = line.work(job.parts, :surface)
+  through_hole = line.work(job.parts, :through_hole)
+  purchases = line.buy_parts(job.parts, quantity)
+  parts = part_costs(purchases)
+
+  var one_time = Bill()
+  one_time.add(:tooling, fabrication.price.tooling)
+  one_time.add(:stencils, times(line.stencil, surface.sides))
+  one_time.add(:surface_setup, times(line.surface_setup, surface.sides))
+  one_time.add(:through_hole_setup, times(line.through_hole_setup, through_hole.sides))
+  one_time.add(:loading, parts.loading)
+
+  var per_board = Bill()
+  per_board.add(:panels, fabrication.panels_cost)
+  per_board.add(:placed_parts, parts.placed)
+  per_board.add(:spare_parts, parts.spare)
+  per_board.add(:leftover_parts, parts.leftover)
+  per_board.add(:surface_soldering, extended(surface.soldering, quantity))
+  per_board.add(:through_hole_soldering, extended(through_hole.soldering, quantity))
+
+  total = add_money(one_time.total, per_board.total)
+  Quote { quantity, fabrication, surface, through_hole, purchases, one_time, per_board, total }
+}
+
+// Returns a quote for each of the job's quantities, in their order.
+pub fn quote(job: Job, factory: Factory) -> List<Quote> {
+  claim if succeeds { result.size == job.quantities.size }
+  claim if succeeds {
+    every at, run in result {
+      run.quantity == job.quantities[at] and is_sound(run, job, factory)
+    }
+  }
+
+  job.quantities.map(quantity => quote_run(job, factory, quantity))
+}

@@ -1,0 +1,98 @@
+import ./assembly { Package }
+import ./bill { Charge }
+import ./fabrication { Class, Features, PanelPrice }
+import ./numbers { TooLarge }
+import ./panels { Outline, Panel }
+import ./purchasing { Offer, Packaging }
+
+const features = Features { trace: 0.15, spacing: 0.15, drill: 0.3 }
+
+const factory = Factory {
+  fabrication: BoardShop {
+    panels: Map.of_pairs([("small", Panel { width: 112, height: 112, border: 5, gap: 2 })]),
+    classes: Map.of_pairs([
+      (
+        "standard",
+        Class {
+          smallest: features,
+          prices: [PanelPrice { layers: 2, panel: "small", tooling: 20, per_panel: 10 }],
+        },
+      ),
+    ]),
+  },
+  assembly: AssemblyLine {
+    stencil: 10,
+    surface_setup: 25,
+    through_hole_setup: 15,
+    packages: Map.of_pairs([
+      ("0402", Package { mount: :surface, per_joint: 0.0017, spare_percent: 2, minimum_spares: 5 }),
+      (
+        "pin",
+        Package { mount: :through_hole, per_joint: 0.03, spare_percent: 0, minimum_spares: 1 },
+      ),
+    ]),
+    packagings: Map.of_pairs([("tape", Packaging { loading: 3, lost: 2 })]),
+  },
+}
+
+// Four of these boards fit on a panel.
+const job = Job {
+  board: Board { size: Outline { width: 50, height: 50 }, layers: 2, smallest: features },
+  parts: Map.of_pairs([
+    (
+      "capacitor",
+      Part {
+        package: "0402",
+        pins: 2,
+        top: 2,
+        bottom: 1,
+        offers: [Offer { packaging: "tape", each: 0.0125, minimum: 100 }],
+      },
+    ),
+    (
+      "header",
+      Part { package: "pin", pins: 6, top: 1, offers: [Offer { packaging: "tape", each: 0.4 }] },
+    ),
+  ]),
+  quantities: [5],
+}
+
+fn lines(costs: Bill) -> List<(Charge, Money)> {
+  costs.items.map(item => (item.charge, item.amount))
+}
+
+test "a quote that was worked out by hand" {
+  run = quote(job, factory)[0]
+  expect lines(run.one_time) == [
+    (:tooling, 20),
+    (:stencils, 20),
+    (:surface_setup, 50),
+    (:through_hole_setup, 15),
+    (:loading, 6),
+  ]
+
+  // Of 100 capacitors for 1.25, 15 are placed (0.19), and with 9 spares that's 0.30.
+  expect lines(run.per_board) == [
+    (:panels, 20),
+    (:placed_parts, 2.19),
+    (:spare_parts, 0.51),
+    (:leftover_parts, 0.95),
+    (:surface_soldering, 0.06),
+    (:through_hole_soldering, 0.9),
+  ]
+  expect (run.total, run.each()) == (135.61, 27.12)
+}
+
+test "each quantity is quoted, in the order it was asked for" {
+  runs = quote(Job { ..job, quantities: [20, 5, 20] }, factory)
+  expect runs.map(run => (run.quantity, run.one_time.total, run.total))
+    == [(20, 111, 174.46), (5, 111, 135.61), (20, 111, 174.46)]
+}
+
+test "a board with no parts pays for no assembly" {
+  expect quote(Job { ..job, parts: Map() }, factory)[0].total == 40
+}
+
+test "a quantity that's too large to price is refused" {
+  expect quote(Job { ..job, quantities: [5, Int.max_value()] }, factory) fails TooLarge {}
+}
