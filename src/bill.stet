@@ -15,6 +15,19 @@ pub type Charge =
   | spare_parts
   // These are bought only to reach a minimum order, a whole pack or a price break.
   | leftover_parts
+  | test_setup(Text)
+  | test(Text)
+  | rush
+
+// Whether a rush's percentage applies to a charge. Parts and their loading are both left out, so
+// that the cheapest offer is the same with a rush as without.
+fn Charge.is_rushed(self) -> Bool {
+  match self {
+    :tooling | :panels | :stencils | :surface_setup | :through_hole_setup => true
+    :surface_soldering | :through_hole_soldering | :test_setup(_) | :test(_) => true
+    :loading | :placed_parts | :spare_parts | :leftover_parts | :rush => false
+  }
+}
 
 pub data Item { charge: Charge, amount: Money }
 
@@ -28,4 +41,8 @@ pub fn Bill.add(edit self, charge: Charge, amount: Money) {
 
   @total = add_money(@total, amount)
   @items.push(Item { charge, amount })
+}
+
+pub fn Bill.rushed_total(self) -> Money {
+  @items.filter(item => item.charge.is_rushed()).sum(item => item.amount)
 }

@@ -3,14 +3,31 @@
 import ./assembly { AssemblyLine, Part, Work, supplies }
 import ./bill { Bill }
 import ./fabrication { Board, BoardShop, Fabrication, NoClass, exact_cost, makes_run }
-import ./numbers { Money, Positive, add, add_money, extended, times }
+import ./lookup { listed }
+import ./numbers { Money, Percent, Positive, add, add_money, extended, percent_of, times }
 import ./purchasing { Purchase }
 
-pub data Job { board: Board, parts: Map<Text, Part>, quantities: Quantities }
+pub data Job {
+  board: Board,
+  parts: Map<Text, Part>,
+  tests: Set<Text> = Set(),
+  rush: Text? = none,
+  quantities: Quantities,
+}
 
 pub type Quantities = List<Positive> where it.size > 0, "needs at least one quantity"
 
-pub data Factory { fabrication: BoardShop, assembly: AssemblyLine }
+pub data Factory {
+  fabrication: BoardShop,
+  assembly: AssemblyLine,
+  tests: Map<Text, TestPrice> = Map(),
+  rushes: Map<Text, Rush> = Map(),
+}
+
+pub data TestPrice { setup: Money, per_board: Money }
+
+// A flat fee, plus a percentage of the factory's work.
+pub data Rush { fee: Money, percent: Percent }
 
 // The price of one run. Both bills are for the whole run, and a job's bills have the same charges
 // in the same order at every quantity, even those that come to nothing.
@@ -46,6 +63,18 @@ fn part_costs(purchases: Map<Text, Purchase>) -> PartCosts {
   costs
 }
 
+fn Rush.surcharge(self, work: Money) -> Money { Money.units(percent_of(@percent, work.units)) }
+
+// The percentage is rounded once, on all the work, and the per-board bill has whatever the one-time
+// bill doesn't. Rounding each by itself could make the cheapest class a cent dearer than another.
+fn Rush.add_to(self, edit one_time: Bill, edit per_board: Bill) {
+  on_one_time = @surcharge(one_time.rushed_total())
+  on_both = @surcharge(add_money(one_time.rushed_total(), per_board.rushed_total()))
+  one_time.add(:rush, add_money(@fee, on_one_time))
+  per_board.add(:rush, on_both - on_one_time)
+}
+
+// What holds of every quote: the first three rules in NOTES.md, and that its items add up.
 pub spec fn is_sound(run: Quote, job: Job, factory: Factory) -> Bool {
   makes_run(run.fabrication, factory.fabrication, job.board, run.quantity)
     and (every other: Fabrication {
@@ -86,6 +115,16 @@ fn quote_run(job: Job, factory: Factory, quantity: Positive) -> Quote {
   per_board.add(:leftover_parts, parts.leftover)
   per_board.add(:surface_soldering, extended(surface.soldering, quantity))
   per_board.add(:through_hole_soldering, extended(through_hole.soldering, quantity))
+
+  for name in job.tests {
+    price = listed(factory.tests, :test, name)
+    one_time.add(:test_setup(name), price.setup)
+    per_board.add(:test(name), times(price.per_board, quantity))
+  }
+
+  if job.rush is some(name) {
+    listed(factory.rushes, :rush, name).add_to(edit one_time, edit per_board)
+  }
 
   total = add_money(one_time.total, per_board.total)
   Quote { quantity, fabrication, surface, through_hole, purchases, one_time, per_board, total }

@@ -1,6 +1,7 @@
 import ./assembly { Package }
 import ./bill { Charge }
 import ./fabrication { Class, Features, PanelPrice }
+import ./lookup { Unlisted }
 import ./numbers { TooLarge }
 import ./panels { Outline, Panel }
 import ./purchasing { Offer, Packaging }
@@ -33,6 +34,11 @@ const factory = Factory {
     ]),
     packagings: Map.of_pairs([("tape", Packaging { loading: 3, lost: 2 })]),
   },
+  tests: Map.of_pairs([
+    ("optical", TestPrice { setup: 8.01, per_board: 0.25 }),
+    ("x-ray", TestPrice { setup: 30, per_board: 2 }),
+  ]),
+  rushes: Map.of_pairs([("overnight", Rush { fee: 40, percent: 50 })]),
 }
 
 // Four of these boards fit on a panel.
@@ -95,4 +101,28 @@ test "a board with no parts pays for no assembly" {
 
 test "a quantity that's too large to price is refused" {
   expect quote(Job { ..job, quantities: [5, Int.max_value()] }, factory) fails TooLarge {}
+}
+
+test "a test has a one-time setup and a price for each board" {
+  run = quote(Job { ..job, tests: Set.of(["x-ray"]) }, factory)[0]
+  expect lines(run.one_time).last() == (:test_setup("x-ray"), 30)
+  expect lines(run.per_board).last() == (:test("x-ray"), 10)
+  expect run.total == 175.61
+}
+
+test "a rush adds its fee and a percentage of the work, which is rounded once" {
+  // The work is 113.01 one-time and 22.21 for the boards, so the percentage comes to 67.61.
+  run = quote(Job { ..job, tests: Set.of(["optical"]), rush: "overnight" }, factory)[0]
+  expect lines(run.one_time).last() == (:rush, 96.51)
+  expect lines(run.per_board).last() == (:rush, 11.1)
+  expect run.total == 252.48
+}
+
+test "an unknown test or rush is refused" {
+  expect quote(Job { ..job, tests: Set.of(["xray"]) }, factory) fails Unlisted {
+    kind: :test,
+    name: "xray",
+  }
+
+  expect quote(Job { ..job, rush: "now" }, factory) fails Unlisted { kind: :rush, name: "now" }
 }
