@@ -1,5 +1,6 @@
 // An itemized list of costs, with its total.
 
+import json { Json }
 import ./numbers { Money, add_money }
 
 pub type Charge =
@@ -33,6 +34,8 @@ pub data Item { charge: Charge, amount: Money }
 
 pub type Bill { pub readonly items: List<Item> = [], pub readonly total: Money = 0 }
   claim @total.units == @items.sum(item => item.amount.units)
+
+pub Bill is Json
 
 pub fn Bill.new() -> Bill { Bill {} }
 

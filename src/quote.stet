@@ -1,5 +1,6 @@
 // Prices a run of assembled circuit boards. `quote` is the library's entry point.
 
+import json { Json }
 import ./assembly { AssemblyLine, Part, Work, supplies }
 import ./bill { Bill }
 import ./fabrication { Board, BoardShop, Fabrication, NoClass, exact_cost, makes_run }
@@ -40,10 +41,12 @@ pub data Quote {
   one_time: Bill,
   per_board: Bill,
   total: Money,
+  average: Money,  // This is the total for each board, to the nearest cent.
 }
 
-// The total for each board, to the nearest cent.
-pub fn Quote.each(self) -> Money { @total.div(@quantity, :half_up) }
+pub Job is Json
+pub Factory is Json
+pub Quote is Json
 
 // What a run's purchases cost, by what becomes of the parts.
 data PartCosts { placed: Money = 0, spare: Money = 0, leftover: Money = 0, loading: Money = 0 }
@@ -127,7 +130,18 @@ fn quote_run(job: Job, factory: Factory, quantity: Positive) -> Quote {
   }
 
   total = add_money(one_time.total, per_board.total)
-  Quote { quantity, fabrication, surface, through_hole, purchases, one_time, per_board, total }
+  average = total.div(quantity, :half_up)
+  Quote {
+    quantity,
+    fabrication,
+    surface,
+    through_hole,
+    purchases,
+    one_time,
+    per_board,
+    total,
+    average,
+  }
 }
 
 // Returns a quote for each of the job's quantities, in their order.

@@ -86,7 +86,7 @@ test "a quote that was worked out by hand" {
     (:surface_soldering, 0.06),
     (:through_hole_soldering, 0.9),
   ]
-  expect (run.total, run.each()) == (135.61, 27.12)
+  expect (run.total, run.average) == (135.61, 27.12)
 }
 
 test "each quantity is quoted, in the order it was asked for" {
