@@ -23,7 +23,7 @@
         "smallest": { "trace": 0.0889, "spacing": 0.0889, "drill": 0.15 },
         "processes": ["via in pad", "controlled impedance"],
         "prices": [
-          { "layers": 4, "panel": "full", "tooling": 210, "per_panel": 190 },
+          { "layers": 4, "panel": "full", "tooling": 210, "per_panel": 170 },
           { "layers": 6, "panel": "full", "tooling": 320, "per_panel": 285 }
         ]
       }

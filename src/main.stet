@@ -6,14 +6,16 @@ import io
 import json { Json }
 import system
 import ./quote { Factory, Job, quote }
+import ./report { report }
 
 // Prices a small run of assembled circuit boards.
 data Options {
   job: cli.File,      // the board, its parts and the quantities, as JSON
   factory: cli.File,  // the factory's price tables, as JSON
+  as_json: Bool,      // print JSON in place of tables
 }
 
-Options is cli.Cli { job as "JOB", factory as "FACTORY" }
+Options is cli.Cli { job as "JOB", factory as "FACTORY", as_json as "--json" }
 
 data BadFile { message: Text }
 
@@ -32,9 +34,8 @@ fn main() -> u8 {
   job = load<Job>(options.job) catch e { return stop(2, e.message) }
   factory = load<Factory>(options.factory) catch e { return stop(2, e.message) }
   quotes = quote(job, factory) catch e { return stop(1, "{e}") }
-  io.write_stdout(json.pretty(json.encode(quotes)) + "\n") catch e {
-    return stop(3, "output was lost: {e}")
-  }
+  output = if options.as_json { json.pretty(json.encode(quotes)) + "\n" } else { report(quotes) }
+  io.write_stdout(output) catch e { return stop(3, "output was lost: {e}") }
 
   0
 }

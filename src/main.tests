@@ -4,6 +4,7 @@ import ./quote { Quote }
 
 const job_bytes: [u8] = embed "../examples/job.json"
 const factory_bytes: [u8] = embed "../examples/factory.json"
+const report_bytes: [u8] = embed "../examples/quote.txt"
 
 // Quotes the example job with one piece of its text, or of the factory's, replaced.
 fn run_changed(from: Str, to: Str, arguments: Str = "job factory") -> CommandResult {
@@ -21,8 +22,26 @@ fn refused(exit_code: u8, message: Str) -> CommandResult {
   CommandResult { exit_code, stderr: "pcb-quote: {message}\n" }
 }
 
-test "the quotes are printed as JSON" with scenarios {
-  outcome = run_changed("[5, 20, 250]", "[5]")
+test "the example's report is the one in examples/" with scenarios {
+  scenarios.run(main, autostart: false, () => {
+    write_file("job", job_bytes)
+    write_file("factory", factory_bytes)
+    expect run_command("job factory") == CommandResult { stdout: report_bytes.utf8_lossy() }
+  })
+}
+
+test "a name can't break the tables or reach the terminal" with scenarios {
+  outcome = run_changed("Debug header", `a\nb\u001b`)
+  expect outcome.stdout.contains("\na\u{FFFD}b\u{FFFD} ")
+}
+
+test "a charge that comes to nothing is left out" with scenarios {
+  outcome = run_changed(`"stencil": 25`, `"stencil": 0`)
+  expect outcome.stdout.contains("Board tooling") and not outcome.stdout.contains("Stencils")
+}
+
+test "the quotes can be printed as JSON" with scenarios {
+  outcome = run_changed("[5, 20, 250]", "[5]", "job factory --json")
   expect json.decode_strict<List<Quote>>(outcome.stdout).map(run => run.total) == [629.59]
 }
 

@@ -1,0 +1,110 @@
+// Lays out a job's quotes for people to read, side by side.
+
+import unicode
+import ./bill { Bill, Charge }
+import ./panels { Layout }
+import ./quote { Quote }
+
+type Row = List<Text>
+
+// The quotes have to be from one call of `quote`, so that their bills line up.
+pub fn report(quotes: [Quote]) -> Text {
+  require quotes.size > 0
+
+  alignments = [unicode.Align.left] + List.filled(quotes.size, unicode.Align.right)
+  summary = unicode.format_table(summary_rows(quotes), alignments)
+  if quotes[0].purchases.is_empty() { summary } else { "{summary}\n{purchase_table(quotes)}" }
+}
+
+fn summary_rows(quotes: [Quote]) -> List<Row> {
+  counts: List<Row> = [
+    row("Boards", quotes, run => run.quantity.with_commas()),
+    row("  Class", quotes, run => run.fabrication.class),
+    row("  Panel", quotes, run => run.fabrication.price.panel),
+    row("  Columns x rows", quotes, run => grid(run.fabrication.layout)),
+    row("  Panels", quotes, run => run.fabrication.panels.with_commas()),
+    row("  Surface joints on a board", quotes, run => run.surface.joints.with_commas()),
+    row("  Through-hole joints on a board", quotes, run => run.through_hole.joints.with_commas()),
+    row("  Surface-mount setups", quotes, run => "{run.surface.sides}"),
+    row("  Through-hole setups", quotes, run => "{run.through_hole.sides}"),
+  ]
+  totals: List<Row> = [
+    [],
+    row("Total", quotes, run => run.total.text().with_commas()),
+    row("Cost of each board", quotes, run => run.average.text().with_commas()),
+    row(
+      "  of which one-time",
+      quotes,
+      run => run.one_time.total.div(run.quantity, :half_up).text().with_commas(),
+    ),
+  ]
+
+  counts
+    + bill_rows("One-time costs", quotes.map(run => run.one_time))
+    + bill_rows("Per-board costs, for the whole run", quotes.map(run => run.per_board))
+    + totals
+}
+
+// Leaves out a charge that comes to nothing at every quantity.
+fn bill_rows(title: Str, bills: [Bill]) -> List<Row> {
+  var rows: List<Row> = [[], [title]]
+  for at, item in bills[0].items {
+    if bills.all(costs => costs.items[at].amount == 0) { continue }
+    rows.push(
+      row("  {label(item.charge)}", bills, costs => costs.items[at].amount.text().with_commas())
+    )
+  }
+
+  rows.push(row("  Subtotal", bills, costs => costs.total.text().with_commas()))
+  rows
+}
+
+fn purchase_table(quotes: [Quote]) -> Text {
+  var rows: List<Row> = [
+    ["Part", "Boards", "Placed", "Spare", "Bought", "Each", "Cost", "Packaging"],
+  ]
+  for name, _ in quotes[0].purchases {
+    for at, run in quotes {
+      purchase = run.purchases[name]
+      rows.push([
+        if at == 0 { name } else { "" },
+        run.quantity.with_commas(),
+        purchase.need.placed.with_commas(),
+        purchase.spares.with_commas(),
+        purchase.bought.with_commas(),
+        purchase.offer.each.text().with_commas(),
+        purchase.cost.text().with_commas(),
+        purchase.offer.packaging,
+      ])
+    }
+  }
+
+  unicode.format_table(rows, [:left, :right, :right, :right, :right, :right, :right, :left])
+}
+
+fn row<T>(title: Str, columns: [T], cell: fn(T) -> Text) -> Row {
+  [Text(title)] + columns.map(cell)
+}
+
+fn grid(layout: Layout) -> Text {
+  "{layout.columns} x {layout.rows}{if layout.is_rotated { " rotated" } else { "" }}"
+}
+
+fn label(charge: Charge) -> Text {
+  match charge {
+    :tooling => "Board tooling"
+    :stencils => "Stencils"
+    :surface_setup => "Surface-mount setup"
+    :through_hole_setup => "Through-hole setup"
+    :loading => "Loading parts"
+    :panels => "Whole panels"
+    :surface_soldering => "Surface soldering"
+    :through_hole_soldering => "Through-hole soldering"
+    :placed_parts => "Parts on the boards"
+    :spare_parts => "Spare parts"
+    :leftover_parts => "Left over from minimum orders"
+    :test_setup(name) => "Test setup: {name}"
+    :test(name) => "Test: {name}"
+    :rush => "Rush"
+  }
+}
