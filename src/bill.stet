@@ -40,7 +40,9 @@ pub Bill is Json
 pub fn Bill.new() -> Bill { Bill {} }
 
 pub fn Bill.add(edit self, charge: Charge, amount: Money) {
-  claim if succeeds { @items == old @items + [Item { charge, amount }] }
+  claim if succeeds {
+    @items == old @items + [Item { charge, amount }] and @total == old @total + amount
+  }
 
   @total = add_money(@total, amount)
   @items.push(Item { charge, amount })

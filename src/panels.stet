@@ -62,7 +62,28 @@ pub fn best_layout(board: Outline, panel: Panel) -> Layout {
     }
   }
 
+  // Whatever the layout, the boards never take more material than the panel has.
+  claim if succeeds {
+    result.boards * board.width.units * board.height.units <= panel.width.units * panel.height.units
+  }
+
   upright = fill(board, panel, is_rotated: false)
   rotated = fill(board, panel, is_rotated: true)
+  proof within_area(upright.columns, upright.rows, false, board, panel)
+  proof within_area(rotated.columns, rotated.rows, true, board, panel)
   if rotated.boards > upright.boards { rotated } else { upright }
+}
+
+proof fn within_area(columns: Int, rows: Int, is_rotated: Bool, board: Outline, panel: Panel) {
+  claim if grid_fits(columns, rows, is_rotated, board, panel) {
+    columns * rows * board.width.units * board.height.units
+      <= panel.width.units * panel.height.units
+  }
+
+  if grid_fits(columns, rows, is_rotated, board, panel) {
+    across = columns * if is_rotated { board.height.units } else { board.width.units }
+    down = rows * if is_rotated { board.width.units } else { board.height.units }
+    prove 0 <= across <= panel.width.units and 0 <= down <= panel.height.units
+    prove across * down <= panel.width.units * panel.height.units
+  }
 }

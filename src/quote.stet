@@ -6,7 +6,7 @@ import ./bill { Bill }
 import ./fabrication { Board, BoardShop, Fabrication, NoClass, exact_cost, makes_run }
 import ./lookup { listed }
 import ./numbers { Money, Percent, Positive, add, add_money, extended, percent_of, times }
-import ./purchasing { Purchase }
+import ./purchasing { Purchase, exact_outlay }
 
 pub data Job {
   board: Board,
@@ -52,6 +52,11 @@ pub Quote is Json
 data PartCosts { placed: Money = 0, spare: Money = 0, leftover: Money = 0, loading: Money = 0 }
 
 fn part_costs(purchases: Map<Text, Purchase>) -> PartCosts {
+  claim if succeeds {
+    result.placed.units + result.spare.units + result.leftover.units + result.loading.units
+      == purchases.values().sum(exact_outlay)
+  }
+
   var costs = PartCosts {}
   for _, purchase in purchases {
     // Each share is the difference of two rounded costs, so the three add up to what's paid.
@@ -71,13 +76,18 @@ fn Rush.surcharge(self, work: Money) -> Money { Money.units(percent_of(@percent,
 // The percentage is rounded once, on all the work, and the per-board bill has whatever the one-time
 // bill doesn't. Rounding each by itself could make the cheapest class a cent dearer than another.
 fn Rush.add_to(self, edit one_time: Bill, edit per_board: Bill) {
+  claim if succeeds {
+    one_time.total >= old one_time.total and per_board.total >= old per_board.total
+  }
+
   on_one_time = @surcharge(one_time.rushed_total())
   on_both = @surcharge(add_money(one_time.rushed_total(), per_board.rushed_total()))
   one_time.add(:rush, add_money(@fee, on_one_time))
   per_board.add(:rush, on_both - on_one_time)
 }
 
-// What holds of every quote: the first three rules in NOTES.md, and that its items add up.
+// What holds of every quote: the first four rules in NOTES.md, and that the total pays for the bare
+// boards and for every part that's bought.
 pub spec fn is_sound(run: Quote, job: Job, factory: Factory) -> Bool {
   makes_run(run.fabrication, factory.fabrication, job.board, run.quantity)
     and (every other: Fabrication {
@@ -90,6 +100,7 @@ pub spec fn is_sound(run: Quote, job: Job, factory: Factory) -> Bool {
         and supplies(purchase, part, factory.assembly, run.quantity)
     })
     and run.total.units == (run.one_time.items + run.per_board.items).sum(item => item.amount.units)
+    and run.total.units >= exact_cost(run.fabrication) + run.purchases.values().sum(exact_outlay)
 }
 
 fn quote_run(job: Job, factory: Factory, quantity: Positive) -> Quote {
@@ -119,7 +130,11 @@ fn quote_run(job: Job, factory: Factory, quantity: Positive) -> Quote {
   per_board.add(:surface_soldering, extended(surface.soldering, quantity))
   per_board.add(:through_hole_soldering, extended(through_hole.soldering, quantity))
 
+  spec before_tests = one_time.total.units + per_board.total.units
+  prove before_tests >= exact_cost(fabrication) + purchases.values().sum(exact_outlay)
   for name in job.tests {
+    invariant one_time.total.units + per_board.total.units >= before_tests
+
     price = listed(factory.tests, :test, name)
     one_time.add(:test_setup(name), price.setup)
     per_board.add(:test(name), times(price.per_board, quantity))
