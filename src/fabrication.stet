@@ -131,7 +131,34 @@ fn BoardShop.plan_at(
   layout = best_layout(board.size, panel)
   if layout.boards == 0 { return none }
   panels = quantity.ceil_div(layout.boards)
+
+  // No other layout holds more boards, so none needs fewer panels.
+  prove every other: Fabrication {
+    if other.price == price and holds_run(other, self, board, quantity) {
+      panels * price.per_panel.units <= other.panels_cost.units
+    }
+  } by {
+    fewest_panels(
+      quantity, layout.boards, panels, other.layout.boards, other.panels, price.per_panel,
+    )
+  }
+
   Fabrication { class, price, layout, panels, panels_cost: times(price.per_panel, panels) }
+}
+
+proof fn fewest_panels(
+  quantity: Int,
+  boards: Int,
+  panels: Int,
+  other_boards: Int,
+  other_panels: Int,
+  price: Money,
+) {
+  claim if 0 <= other_boards <= boards
+      and other_panels >= 0
+      and (panels - 1) * boards < quantity <= other_panels * other_boards {
+    panels <= other_panels and panels * price.units <= other_panels * price.units
+  }
 }
 
 fn Fabrication.cost(self) -> Money { add_money(@price.tooling, @panels_cost) }
