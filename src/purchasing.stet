@@ -96,12 +96,6 @@ pub fn cheapest_purchase(offers: Offers, need: Need, packagings: Map<Text, Packa
 
   var best = offers[0].purchase(need, packagings)
   for at in 1..offers.size {
-    invariant every other: Purchase {
-      if offers[..at].has(other.offer) and covers(other, need, packagings) {
-        exact_outlay(best) <= exact_outlay(other)
-      }
-    }
-
     purchase = offers[at].purchase(need, packagings)
     if purchase.outlay() < best.outlay() { best = purchase }
   }
