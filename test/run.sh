@@ -1,0 +1,55 @@
+#!/bin/sh
+# Runs the built program, $PROGRAM, on a far larger job than a real board has.
+set -eu
+
+cat > factory.json <<'END'
+{
+  "fabrication": {
+    "panels": { "only": { "width": 112, "height": 112, "border": 5, "gap": 2 } },
+    "classes": {
+      "only": {
+        "smallest": { "trace": 0.15, "spacing": 0.15, "drill": 0.3 },
+        "prices": [{ "layers": 2, "panel": "only", "tooling": 20, "per_panel": 10 }]
+      }
+    }
+  },
+  "assembly": {
+    "stencil": 10, "surface_setup": 25, "through_hole_setup": 15,
+    "packages": {
+      "0402": { "mount": "surface", "per_joint": 0.001, "spare_percent": 1, "minimum_spares": 5 }
+    },
+    "packagings": { "tape": { "loading": 1 } }
+  }
+}
+END
+
+awk 'BEGIN {
+  print "{\"board\": {\"size\": {\"width\": 50, \"height\": 50}, \"layers\": 2,"
+  print "\"smallest\": {\"trace\": 0.2, \"spacing\": 0.2, \"drill\": 0.3}},"
+  print "\"quantities\": [5, 1000000], \"parts\": {"
+  for (i = 1; i <= 50000; i++) {
+    printf "%s\"R%d\": {\"package\": \"0402\", \"pins\": 2, \"top\": 1, ", (i > 1 ? "," : ""), i
+    print "\"offers\": [{\"packaging\": \"tape\", \"each\": 0.01, \"minimum\": 100}]}"
+  }
+  print "}}"
+}' > job.json
+
+# Both runs pay 55 for tooling, a stencil and a setup, and 50,000 for loading. Five boards add 20
+# for panels, 50,000 for parts and 500 for joints. A million add 2,500,000, 505,000,000 and
+# 100,000,000.
+"$PROGRAM" job.json factory.json > report
+grep -Eq '^Total +100,575\.00 +607,550,055\.00$' report
+test "$(grep -c ' tape$' report)" = 100000
+
+"$PROGRAM" job.json factory.json --json > quotes
+grep -q '"total": 607550055.00' quotes
+
+# A board with no parts has no table of purchases.
+{ head -3 job.json; echo '}}'; } > bare.json
+"$PROGRAM" bare.json factory.json > report
+tail -1 report | grep -Eq '^  of which one-time +4\.00 +0\.00$'
+
+code=0
+"$PROGRAM" job.json missing.json 2> errors || code=$?
+test "$code" = 2
+grep -q 'missing.json: no such file or folder' errors
