@@ -22,3 +22,18 @@ SPEC.md is a brief, so these were decided here. The owner may want them otherwis
 4. The itemized costs add up to the total, to the cent.
 5. Ordering fewer boards never costs me more in total.
 6. A job that can't be made or priced is refused with the reason. Nothing is left out or guessed.
+
+## Other rules
+- A fraction of a cent is rounded up, once for each purchase, for each kind of soldering and for the
+  rush. The cost of each board is rounded to the nearest cent.
+- In a tie, the class, price or offer that's listed first wins, and a board isn't rotated.
+- A class makes only the exact layer counts that it prices. A 3-layer board isn't quoted as 4.
+- A run uses one class and one size of panel, and each part comes from one offer.
+- Only the boards that were asked for are assembled, even if the last panel has room for more.
+- Through-hole parts are put in by hand, so their packaging adds no loading charge and loses none.
+- A job with no parts is quoted as bare boards.
+- Names have to match exactly. An unknown field, or a name that's listed twice, is refused. So is an
+  offer in packaging that the factory doesn't list, even if the part has other offers.
+- If one quantity can't be quoted, none is. A count or an amount that doesn't fit in 64 bits is
+  refused, even in a class or an offer that wouldn't have been chosen.
+- The report leaves out a charge that's zero at every quantity, but the JSON keeps it.

@@ -1,5 +1,5 @@
-// Compares whole quotes with a slow model that was written from README.md's rules. It counts up
-// where the library divides, and it calls none of the library's functions.
+// Compares whole quotes with a slow model of the pricing rules. It counts up where the library
+// divides, and it calls none of the library's functions.
 
 import ./assembly { AssemblyLine, Mount, Package, Part }
 import ./fabrication { Board, BoardShop, Class, Features, NoClass, PanelPrice }
