@@ -32,8 +32,9 @@ SPEC.md is a brief, so these were decided here. The owner may want them otherwis
 - Only the boards that were asked for are assembled, even if the last panel has room for more.
 - Through-hole parts are put in by hand, so their packaging adds no loading charge and loses none.
 - A job with no parts is quoted as bare boards.
-- Names have to match exactly. An unknown field, or a name that's listed twice, is refused. So is an
-  offer in packaging that the factory doesn't list, even if the part has other offers.
+- Names have to match exactly. An unknown field is refused, and so is a part, a test or a table's
+  entry that's named twice. An offer in packaging that the factory doesn't list is refused too, even
+  if the part has other offers.
 - If one quantity can't be quoted, none is. A count or an amount that doesn't fit in 64 bits is
   refused, even in a class or an offer that wouldn't have been chosen.
 - The report leaves out a charge that's zero at every quantity, but the JSON keeps it.
