@@ -29,9 +29,41 @@ pub data AssemblyLine {
 // The work on one board for the parts with one kind of mount. Each side that has any needs a setup.
 pub data Work { joints: Count, soldering: UnitPrice, sides: Count }
 
+spec fn has_mount(part: Part, line: AssemblyLine, mount: Mount) -> Bool {
+  line.packages.get(part.package) is some(package) and package.mount == mount
+}
+
+spec fn joints_of(part: Part, line: AssemblyLine, mount: Mount) -> Int {
+  if has_mount(part, line, mount) { part.pins * (part.top + part.bottom) } else { 0 }
+}
+
+spec fn soldering_of(part: Part, line: AssemblyLine, mount: Mount) -> Int {
+  package = line.packages.get(part.package) else return 0
+  package.per_joint.units * joints_of(part, line, mount)
+}
+
+// Whether this counts every joint of the parts with one mount, each at its own package's price, and
+// just the sides that those parts are on.
+pub spec fn is_work(work: Work, parts: [Part], line: AssemblyLine, mount: Mount) -> Bool {
+  has_top = parts.any(part => has_mount(part, line, mount) and part.top > 0)
+  has_bottom = parts.any(part => has_mount(part, line, mount) and part.bottom > 0)
+  work.joints == parts.sum(part => joints_of(part, line, mount))
+    and work.soldering.units == parts.sum(part => soldering_of(part, line, mount))
+    and work.sides == if has_top and has_bottom { 2 } else if has_top or has_bottom { 1 } else { 0 }
+}
+
 pub fn AssemblyLine.work(self, parts: Map<Text, Part>, mount: Mount) -> Work {
+  claim if succeeds { is_work(result, parts.values(), self, mount) }
+
   var joints: Count = 0, soldering: Count = 0, has_top = false, has_bottom = false
   for _, part in parts {
+    spec done = parts.values()[..parts.size - _rest.size()]
+
+    invariant joints == done.sum(each => joints_of(each, self, mount))
+    invariant soldering == done.sum(each => soldering_of(each, self, mount))
+    invariant has_top == done.any(each => has_mount(each, self, mount) and each.top > 0)
+    invariant has_bottom == done.any(each => has_mount(each, self, mount) and each.bottom > 0)
+
     package = listed(@packages, :package, part.package)
     if package.mount != mount { continue }
     part_joints = product(part.pins, add(part.top, part.bottom))

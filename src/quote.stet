@@ -1,7 +1,7 @@
 // Prices a run of assembled circuit boards. `quote` is the library's entry point.
 
 import json { Json }
-import ./assembly { AssemblyLine, Part, Work, supplies }
+import ./assembly { AssemblyLine, Part, Work, is_work, supplies }
 import ./bill { Bill }
 import ./fabrication { Board, BoardShop, Fabrication, NoClass, exact_cost, makes_run }
 import ./lookup { listed }
@@ -86,8 +86,8 @@ fn Rush.add_to(self, edit one_time: Bill, edit per_board: Bill) {
   per_board.add(:rush, on_both - on_one_time)
 }
 
-// What holds of every quote: the first four rules in NOTES.md, and that the total pays for the bare
-// boards and for every part that's bought.
+// What holds of every quote: the first four rules in NOTES.md, that the joints and setups are all
+// counted, and that the total pays for the bare boards and for every part that's bought.
 pub spec fn is_sound(run: Quote, job: Job, factory: Factory) -> Bool {
   makes_run(run.fabrication, factory.fabrication, job.board, run.quantity)
     and (every other: Fabrication {
@@ -99,6 +99,8 @@ pub spec fn is_sound(run: Quote, job: Job, factory: Factory) -> Bool {
       run.purchases.get(name) is some(purchase)
         and supplies(purchase, part, factory.assembly, run.quantity)
     })
+    and is_work(run.surface, job.parts.values(), factory.assembly, :surface)
+    and is_work(run.through_hole, job.parts.values(), factory.assembly, :through_hole)
     and run.total.units == (run.one_time.items + run.per_board.items).sum(item => item.amount.units)
     and run.total.units >= exact_cost(run.fabrication) + run.purchases.values().sum(exact_outlay)
 }
