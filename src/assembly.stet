@@ -109,13 +109,27 @@ pub spec fn supplies(purchase: Purchase, part: Part, line: AssemblyLine, quantit
     and covers(purchase, purchase.need, line.packagings)
 }
 
-fn AssemblyLine.buy_part(self, part: Part, quantity: Positive) -> Purchase {
-  claim if succeeds { supplies(result, part, self, quantity) }
-  claim if succeeds {
-    every other: Purchase {
-      if supplies(other, part, self, quantity) { exact_outlay(result) <= exact_outlay(other) }
-    }
+// Whether it also costs no more, with its loading, than any other order from any of those offers.
+spec fn is_best_buy(purchase: Purchase, part: Part, line: AssemblyLine, quantity: Int) -> Bool {
+  supplies(purchase, part, line, quantity) and every other: Purchase {
+    if supplies(other, part, line, quantity) { exact_outlay(purchase) <= exact_outlay(other) }
   }
+}
+
+// Whether the purchases are the best buy of each part, in the parts' order, and nothing else.
+pub spec fn are_best_buys(
+  purchases: Map<Text, Purchase>,
+  parts: Map<Text, Part>,
+  line: AssemblyLine,
+  quantity: Int,
+) -> Bool {
+  purchases.keys() == parts.keys() and every name, part in parts {
+    purchases.get(name) is some(purchase) and is_best_buy(purchase, part, line, quantity)
+  }
+}
+
+fn AssemblyLine.buy_part(self, part: Part, quantity: Positive) -> Purchase {
+  claim if succeeds { is_best_buy(result, part, self, quantity) }
 
   need = part.need(listed(@packages, :package, part.package), quantity)
   cheapest_purchase(part.offers, need, @packagings)
@@ -127,15 +141,7 @@ pub fn AssemblyLine.buy_parts(
   parts: Map<Text, Part>,
   quantity: Positive,
 ) -> Map<Text, Purchase> {
-  claim if succeeds {
-    every name, part in parts {
-      result.get(name) is some(purchase) and supplies(purchase, part, self, quantity)
-    }
-  }
-
-  claim if succeeds {
-    every name, _ in result { parts.has(name) }
-  }
+  claim if succeeds { are_best_buys(result, parts, self, quantity) }
 
   var purchases = Map<Text, Purchase>()
   for name, part in parts { purchases[name] = @buy_part(part, quantity) }

@@ -1,7 +1,7 @@
 // Prices a run of assembled circuit boards. `quote` is the library's entry point.
 
 import json { Json }
-import ./assembly { AssemblyLine, Part, Work, is_work, supplies }
+import ./assembly { AssemblyLine, Part, Work, are_best_buys, is_work }
 import ./bill { Bill }
 import ./fabrication { Board, BoardShop, Fabrication, NoClass, exact_cost, makes_run }
 import ./lookup { listed }
@@ -95,10 +95,7 @@ pub spec fn is_sound(run: Quote, job: Job, factory: Factory) -> Bool {
         exact_cost(run.fabrication) <= exact_cost(other)
       }
     })
-    and (every name, part in job.parts {
-      run.purchases.get(name) is some(purchase)
-        and supplies(purchase, part, factory.assembly, run.quantity)
-    })
+    and are_best_buys(run.purchases, job.parts, factory.assembly, run.quantity)
     and is_work(run.surface, job.parts.values(), factory.assembly, :surface)
     and is_work(run.through_hole, job.parts.values(), factory.assembly, :through_hole)
     and run.total.units == (run.one_time.items + run.per_board.items).sum(item => item.amount.units)
