@@ -39,9 +39,23 @@ pub Bill is Json
 
 pub fn Bill.new() -> Bill { Bill {} }
 
+// An item as a claim sees it: a charge, and its amount in cents.
+pub type Line = (Charge, Int)
+
+pub spec fn Bill.lines(self) -> [Line] { @items.map(item => (item.charge, item.amount.units)) }
+
+pub spec fn Bill.rushed_cents(self) -> Int {
+  @items.sum(item => if item.charge.is_rushed() { item.amount.units } else { 0 })
+}
+
 pub fn Bill.add(edit self, charge: Charge, amount: Money) {
   claim if succeeds {
     @items == old @items + [Item { charge, amount }] and @total == old @total + amount
+  }
+
+  claim if succeeds { @lines() == (old self).lines() + [(charge, amount.units)] }
+  claim if succeeds {
+    @rushed_cents() == (old self).rushed_cents() + if charge.is_rushed() { amount.units } else { 0 }
   }
 
   @total = add_money(@total, amount)
@@ -49,5 +63,7 @@ pub fn Bill.add(edit self, charge: Charge, amount: Money) {
 }
 
 pub fn Bill.rushed_total(self) -> Money {
+  claim result.units == @rushed_cents()
+
   @items.filter(item => item.charge.is_rushed()).sum(item => item.amount)
 }

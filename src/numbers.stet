@@ -48,6 +48,13 @@ pub fn times(price: Money, count: Count) -> Money {
   Money.units(product(price.units, count))
 }
 
+// What `extended` and `percent_of` work out, with no limit on its size.
+pub spec fn exact_price(price: UnitPrice, count: Int) -> Int { (price.units * count + 999) / 1000 }
+
+pub spec fn exact_percent(percent: Percent, count: Int) -> Int {
+  (percent.units * count + 9999) / 10_000
+}
+
 // The cost of several units, rounded up to the cent.
 pub fn extended(price: UnitPrice, count: Count) -> Money {
   claim if succeeds {
@@ -64,4 +71,15 @@ pub fn percent_of(percent: Percent, count: Count) -> Count {
   }
 
   percent.units.mul_div(count, 10_000, :ceiling) else fail TooLarge {}
+}
+
+pub spec fn is_nearest_share(each: Money, total: Money, count: Int) -> Bool {
+  -count <= 2 * (total.units - each.units * count) < count
+}
+
+// One of several equal shares, to the nearest cent. Half a cent is rounded up.
+pub fn share(total: Money, count: Positive) -> Money {
+  claim is_nearest_share(result, total, count)
+
+  total.div(count, :half_up)
 }

@@ -5,8 +5,14 @@ import ./assembly { AssemblyLine, Part, Work, are_best_buys, is_work }
 import ./bill { Bill }
 import ./fabrication { Board, BoardShop, Fabrication, NoClass, exact_cost, makes_run }
 import ./lookup { listed }
-import ./numbers { Money, Percent, Positive, add, add_money, extended, percent_of, times }
+import ./numbers {
+  Money, Percent, Positive, add, add_money, exact_percent, extended, percent_of, share, times,
+}
 import ./purchasing { Purchase, exact_outlay }
+import ./rules {
+  adds_up, exact_total, is_itemized, is_planned, is_sound, leftover_cost, placed_cost, spare_cost,
+  test_cost, test_lines, test_setup_cost, test_setup_lines,
+}
 
 pub data Job {
   board: Board,
@@ -57,6 +63,13 @@ fn part_costs(purchases: Map<Text, Purchase>) -> PartCosts {
       == purchases.values().sum(exact_outlay)
   }
 
+  claim if succeeds {
+    result.placed.units == purchases.values().sum(placed_cost)
+      and result.spare.units == purchases.values().sum(spare_cost)
+      and result.leftover.units == purchases.values().sum(leftover_cost)
+      and result.loading.units == purchases.values().sum(purchase => purchase.loading.units)
+  }
+
   var costs = PartCosts {}
   for _, purchase in purchases {
     // Each share is the difference of two rounded costs, so the three add up to what's paid.
@@ -76,8 +89,17 @@ fn Rush.surcharge(self, work: Money) -> Money { Money.units(percent_of(@percent,
 // The percentage is rounded once, on all the work, and the per-board bill has whatever the one-time
 // bill doesn't. Rounding each by itself could make the cheapest class a cent dearer than another.
 fn Rush.add_to(self, edit one_time: Bill, edit per_board: Bill) {
+  spec one_time_share = exact_percent(@percent, (old one_time).rushed_cents())
+  spec surcharge =
+    exact_percent(@percent, (old one_time).rushed_cents() + (old per_board).rushed_cents())
   claim if succeeds {
-    one_time.total >= old one_time.total and per_board.total >= old per_board.total
+    one_time.lines() == (old one_time).lines() + [(:rush, @fee.units + one_time_share)]
+      and per_board.lines() == (old per_board).lines() + [(:rush, surcharge - one_time_share)]
+  }
+
+  claim if succeeds {
+    one_time.total.units == (old one_time).total.units + @fee.units + one_time_share
+      and per_board.total.units == (old per_board).total.units + surcharge - one_time_share
   }
 
   on_one_time = @surcharge(one_time.rushed_total())
@@ -86,26 +108,42 @@ fn Rush.add_to(self, edit one_time: Bill, edit per_board: Bill) {
   per_board.add(:rush, on_both - on_one_time)
 }
 
-// What holds of every quote: the first four rules in NOTES.md, that the joints and setups are all
-// counted, and that the total pays for the bare boards and for every part that's bought.
-pub spec fn is_sound(run: Quote, job: Job, factory: Factory) -> Bool {
-  makes_run(run.fabrication, factory.fabrication, job.board, run.quantity)
-    and (every other: Fabrication {
-      if makes_run(other, factory.fabrication, job.board, run.quantity) {
-        exact_cost(run.fabrication) <= exact_cost(other)
-      }
-    })
-    and are_best_buys(run.purchases, job.parts, factory.assembly, run.quantity)
-    and is_work(run.surface, job.parts.values(), factory.assembly, :surface)
-    and is_work(run.through_hole, job.parts.values(), factory.assembly, :through_hole)
-    and run.total.units == (run.one_time.items + run.per_board.items).sum(item => item.amount.units)
-    and run.total.units >= exact_cost(run.fabrication) + run.purchases.values().sum(exact_outlay)
+fn Factory.add_tests(
+  self,
+  tests: [Text],
+  quantity: Positive,
+  edit one_time: Bill,
+  edit per_board: Bill,
+) {
+  claim if succeeds {
+    one_time.lines() == (old one_time).lines() + test_setup_lines(tests, self)
+      and per_board.lines() == (old per_board).lines() + test_lines(tests, self, quantity)
+  }
+
+  spec setups = tests.sum(name => test_setup_cost(name, self))
+  spec testing = tests.sum(name => test_cost(name, self, quantity))
+  claim if succeeds {
+    one_time.total.units == (old one_time).total.units + setups
+      and one_time.rushed_cents() == (old one_time).rushed_cents() + setups
+      and per_board.total.units == (old per_board).total.units + testing
+      and per_board.rushed_cents() == (old per_board).rushed_cents() + testing
+  }
+
+  for name in tests {
+    price = listed(@tests, :test, name)
+    one_time.add(:test_setup(name), price.setup)
+    per_board.add(:test(name), times(price.per_board, quantity))
+  }
 }
 
 fn quote_run(job: Job, factory: Factory, quantity: Positive) -> Quote {
   claim if succeeds {
-    result.quantity == quantity and is_sound(result, job, factory)
+    result.quantity == quantity and is_planned(result, job, factory)
   }
+
+  claim if succeeds { is_itemized(result, job, factory) }
+  claim if succeeds { adds_up(result) }
+  claim if succeeds { result.total.units == exact_total(result, job, factory) }
 
   line = factory.assembly
   fabrication = factory.fabrication.cheapest(job.board, quantity)
@@ -129,22 +167,13 @@ fn quote_run(job: Job, factory: Factory, quantity: Positive) -> Quote {
   per_board.add(:surface_soldering, extended(surface.soldering, quantity))
   per_board.add(:through_hole_soldering, extended(through_hole.soldering, quantity))
 
-  spec before_tests = one_time.total.units + per_board.total.units
-  prove before_tests >= exact_cost(fabrication) + purchases.values().sum(exact_outlay)
-  for name in job.tests {
-    invariant one_time.total.units + per_board.total.units >= before_tests
-
-    price = listed(factory.tests, :test, name)
-    one_time.add(:test_setup(name), price.setup)
-    per_board.add(:test(name), times(price.per_board, quantity))
-  }
-
+  factory.add_tests(job.tests.keys(), quantity, edit one_time, edit per_board)
   if job.rush is some(name) {
     listed(factory.rushes, :rush, name).add_to(edit one_time, edit per_board)
   }
 
   total = add_money(one_time.total, per_board.total)
-  average = total.div(quantity, :half_up)
+  average = share(total, quantity)
   Quote {
     quantity,
     fabrication,

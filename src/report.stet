@@ -2,6 +2,7 @@
 
 import unicode
 import ./bill { Bill, Charge }
+import ./numbers { share }
 import ./panels { Layout }
 import ./quote { Quote }
 
@@ -35,7 +36,7 @@ fn summary_rows(quotes: [Quote]) -> List<Row> {
     row(
       "  of which one-time",
       quotes,
-      run => run.one_time.total.div(run.quantity, :half_up).text().with_commas(),
+      run => share(run.one_time.total, run.quantity).text().with_commas(),
     ),
   ]
 
