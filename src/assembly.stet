@@ -110,7 +110,7 @@ pub spec fn supplies(purchase: Purchase, part: Part, line: AssemblyLine, quantit
 }
 
 // Whether it also costs no more, with its loading, than any other order from any of those offers.
-spec fn is_best_buy(purchase: Purchase, part: Part, line: AssemblyLine, quantity: Int) -> Bool {
+pub spec fn is_best_buy(purchase: Purchase, part: Part, line: AssemblyLine, quantity: Int) -> Bool {
   supplies(purchase, part, line, quantity) and every other: Purchase {
     if supplies(other, part, line, quantity) { exact_outlay(purchase) <= exact_outlay(other) }
   }

@@ -102,6 +102,13 @@ pub spec fn makes_run(plan: Fabrication, shop: BoardShop, board: Board, quantity
     and holds_run(plan, shop, board, quantity)
 }
 
+// Whether it also costs no more than any other class, panel and grid of boards that makes the run.
+pub spec fn is_cheapest(plan: Fabrication, shop: BoardShop, board: Board, quantity: Int) -> Bool {
+  makes_run(plan, shop, board, quantity) and every other: Fabrication {
+    if makes_run(other, shop, board, quantity) { exact_cost(plan) <= exact_cost(other) }
+  }
+}
+
 spec fn is_no_dearer(best: Fabrication?, other: Fabrication) -> Bool {
   best is some(plan) and exact_cost(plan) <= exact_cost(other)
 }

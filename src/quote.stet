@@ -10,8 +10,8 @@ import ./numbers {
 }
 import ./purchasing { Purchase, exact_outlay }
 import ./rules {
-  adds_up, exact_total, is_itemized, is_planned, is_sound, leftover_cost, placed_cost, spare_cost,
-  test_cost, test_lines, test_setup_cost, test_setup_lines,
+  adds_up, exact_total, fewer_cost_no_more, is_itemized, is_planned, is_sound, leftover_cost,
+  placed_cost, spare_cost, test_cost, test_lines, test_setup_cost, test_setup_lines,
 }
 
 pub data Job {
@@ -197,4 +197,26 @@ pub fn quote(job: Job, factory: Factory) -> List<Quote> {
   }
 
   job.quantities.map(quantity => quote_run(job, factory, quantity))
+}
+
+// Fewer boards never cost more in total, whether or not the two quantities are asked for together.
+pub proof fn fewer_boards_never_cost_more(job: Job, factory: Factory, quantities: Quantities) {
+  spec reorder = Job { ..job, quantities }
+  claim if quote(job, factory) returns runs and quote(reorder, factory) returns others {
+    every few in runs {
+      every many in others {
+        if few.quantity <= many.quantity { few.total <= many.total }
+      }
+    }
+  }
+
+  prove every few: Quote, many: Quote {
+    if is_sound(few, job, factory)
+        and is_sound(many, reorder, factory)
+        and few.quantity <= many.quantity {
+      few.total <= many.total
+    }
+  } by {
+    fewer_cost_no_more(few, many, job, factory)
+  }
 }

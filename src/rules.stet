@@ -1,10 +1,12 @@
 // Says what a right quote is, for the claims on `quote`. None of this runs, and it calls none of
 // the code that works out a price, so that a slip there can't change both.
 
-import ./assembly { are_best_buys, is_work }
+part fewer_boards
+
+import ./assembly { AssemblyLine, Part, are_best_buys, is_best_buy, is_work, supplies }
 import ./bill { Charge, Line }
-import ./fabrication { Fabrication, exact_cost, makes_run }
-import ./numbers { exact_percent, exact_price, is_nearest_share }
+import ./fabrication { Board, BoardShop, Fabrication, exact_cost, is_cheapest, makes_run }
+import ./numbers { Money, Percent, Positive, exact_percent, exact_price, is_nearest_share }
 import ./purchasing { Purchase, exact_outlay }
 import ./quote { Factory, Job, Quote, Rush, TestPrice }
 
@@ -18,12 +20,7 @@ pub spec fn is_sound(run: Quote, job: Job, factory: Factory) -> Bool {
 
 // The bare boards and the parts are the cheapest that will do, and all the work is counted.
 pub spec fn is_planned(run: Quote, job: Job, factory: Factory) -> Bool {
-  makes_run(run.fabrication, factory.fabrication, job.board, run.quantity)
-    and (every other: Fabrication {
-      if makes_run(other, factory.fabrication, job.board, run.quantity) {
-        exact_cost(run.fabrication) <= exact_cost(other)
-      }
-    })
+  is_cheapest(run.fabrication, factory.fabrication, job.board, run.quantity)
     and are_best_buys(run.purchases, job.parts, factory.assembly, run.quantity)
     and is_work(run.surface, job.parts.values(), factory.assembly, :surface)
     and is_work(run.through_hole, job.parts.values(), factory.assembly, :through_hole)

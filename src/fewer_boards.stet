@@ -1,0 +1,113 @@
+// Proves that ordering fewer boards never costs more in total. The idea is that a smaller run could
+// always use a larger one's panels and purchases, and its own are no dearer than those.
+
+part of rules
+
+pub proof fn fewer_cost_no_more(few: Quote, many: Quote, job: Job, factory: Factory) {
+  require is_sound(few, job, factory), is_sound(many, job, factory), few.quantity <= many.quantity
+  claim few.total <= many.total
+
+  boards_cost_no_more(
+    few.fabrication, few.quantity, many.fabrication, many.quantity, factory.fabrication, job.board,
+  )
+  parts_cost_no_more(
+    few.purchases, few.quantity, many.purchases, many.quantity, job.parts, factory.assembly,
+  )
+  work_costs_no_more(few, many, job, factory)
+  if rush_of(job, factory) is some(rush) {
+    percent_rises(rush.percent, all_work(few, job, factory), all_work(many, job, factory))
+  }
+}
+
+proof fn boards_cost_no_more(
+  small: Fabrication,
+  few: Positive,
+  large: Fabrication,
+  many: Positive,
+  shop: BoardShop,
+  board: Board,
+) {
+  require is_cheapest(small, shop, board, few), makes_run(large, shop, board, many), few <= many
+  claim exact_cost(small) <= exact_cost(large)
+
+  // The larger run's plan would do, without the panels that the smaller doesn't need.
+  panels = (few + large.layout.boards - 1) / large.layout.boards
+  prove 1 <= panels <= large.panels
+  cents = panels * large.price.per_panel.units
+  prove 0 <= cents <= large.panels_cost.units
+  trimmed = Fabrication { ..large, panels, panels_cost: Money.units(cents) }
+  prove makes_run(trimmed, shop, board, few)
+}
+
+proof fn part_costs_no_more(
+  small: Purchase,
+  few: Positive,
+  large: Purchase,
+  many: Positive,
+  part: Part,
+  line: AssemblyLine,
+) {
+  require is_best_buy(small, part, line, few), supplies(large, part, line, many), few <= many
+  claim exact_outlay(small) <= exact_outlay(large)
+
+  prove small.need.placed <= large.need.placed
+
+  if line.packages.get(part.package) is some(package) {
+    percent_rises(package.spare_percent, small.need.placed, large.need.placed)
+  }
+
+  // The larger run's order would do.
+  prove supplies(
+    Purchase {
+      ..large,
+      need: small.need,
+      spares: large.spares - large.need.spares + small.need.spares,
+    },
+    part,
+    line,
+    few,
+  )
+}
+
+proof fn parts_cost_no_more(
+  small: Map<Text, Purchase>,
+  few: Positive,
+  large: Map<Text, Purchase>,
+  many: Positive,
+  parts: Map<Text, Part>,
+  line: AssemblyLine,
+) {
+  require are_best_buys(small, parts, line, few),
+    are_best_buys(large, parts, line, many),
+    few <= many
+  claim small.values().sum(exact_outlay) <= large.values().sum(exact_outlay)
+
+  prove small.size == parts.size and large.size == parts.size
+  prove every at in 0..parts.size {
+    exact_outlay(small.values()[at]) <= exact_outlay(large.values()[at])
+  } by {
+    name = parts.keys()[at]
+    prove small.keys()[at] == name and large.keys()[at] == name
+    prove small.get(name) == small.values()[at]
+    prove large.get(name) == large.values()[at]
+    prove parts.get(name) == parts.values()[at]
+    part_costs_no_more(small.values()[at], few, large.values()[at], many, parts.values()[at], line)
+  }
+}
+
+proof fn work_costs_no_more(few: Quote, many: Quote, job: Job, factory: Factory) {
+  require few.quantity <= many.quantity, exact_cost(few.fabrication) <= exact_cost(many.fabrication)
+  require few.surface == many.surface, few.through_hole == many.through_hole
+  claim 0 <= all_work(few, job, factory) <= all_work(many, job, factory)
+
+  sum_le(
+    job.tests.keys(),
+    name => test_cost(name, factory, few.quantity),
+    name => test_cost(name, factory, many.quantity),
+  )
+}
+
+proof fn percent_rises(percent: Percent, less: Int, more: Int) {
+  require 0 <= less <= more
+  claim exact_percent(percent, less) <= exact_percent(percent, more)
+}
