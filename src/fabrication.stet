@@ -1,7 +1,7 @@
 // Chooses the manufacturing class and the panel that make the bare boards for the least money.
 
 import ./numbers { Length, Money, Positive, add_money, times }
-import ./panels { Layout, Outline, Panel, best_layout, grid_fits }
+import ./panels { Layout, Outline, Panel, best_layout, grid_fits, one_fits }
 
 // The smallest features that a board has, or that a class can make.
 pub data Features { trace: Length, spacing: Length, drill: Length }
@@ -64,6 +64,43 @@ pub spec fn supports(class: Class, board: Board) -> Bool {
     and every process in board.processes { class.processes.has(process) }
 }
 
+// Whether a class really has this shortfall. `layers` and `size` are only given for a class that
+// supports the board's features, and `size` only if it has a price for the board's layers.
+spec fn falls_short(class: Class, shortfall: Shortfall, shop: BoardShop, board: Board) -> Bool {
+  has_layers = class.prices.any(price => price.layers == board.layers)
+  match shortfall {
+    :trace => board.smallest.trace < class.smallest.trace
+    :spacing => board.smallest.spacing < class.smallest.spacing
+    :drill => board.smallest.drill < class.smallest.drill
+    :process(process) => board.processes.has(process) and not class.processes.has(process)
+    :layers => supports(class, board) and not has_layers
+    :size => supports(class, board)
+      and has_layers
+      and not class.prices.any(price => has_room(price, shop, board))
+  }
+}
+
+// Whether a price is for the board's layers, on a panel that one board fits, either way round.
+spec fn has_room(price: PanelPrice, shop: BoardShop, board: Board) -> Bool {
+  price.layers == board.layers
+    and shop.panels.get(price.panel) is some(panel)
+    and one_fits(board.size, panel)
+}
+
+pub spec fn can_make(shop: BoardShop, board: Board) -> Bool {
+  any _, class in shop.classes {
+    supports(class, board) and class.prices.any(price => has_room(price, shop, board))
+  }
+}
+
+// Whether a refusal gives a true reason for each of the shop's classes, and names no other class.
+pub spec fn explains(refusal: NoClass, shop: BoardShop, board: Board) -> Bool {
+  (every name, _ in refusal.shortfalls { shop.classes.has(name) })
+    and every name, class in shop.classes {
+      refusal.shortfalls.get(name) is some(shortfall) and falls_short(class, shortfall, shop, board)
+    }
+}
+
 fn Class.missing_feature(self, board: Board) -> Shortfall? {
   claim (result is none) == supports(self, board)
 
@@ -121,6 +158,7 @@ fn BoardShop.plan_at(
   board: Board,
   quantity: Positive,
 ) -> Fabrication? {
+  claim if succeeds { (result is not none) == has_room(price, self, board) }
   claim if succeeds and result is some(plan) {
     plan.class == class and plan.price == price and holds_run(plan, self, board, quantity)
   }
@@ -183,6 +221,8 @@ pub fn BoardShop.cheapest(self, board: Board, quantity: Positive) -> Fabrication
   claim if fails NoClass(_) {
     every other: Fabrication { not makes_run(other, self, board, quantity) }
   }
+
+  claim if fails NoClass(refusal) { not can_make(self, board) and explains(refusal, self, board) }
 
   var best: Fabrication? = none
   for name, class in @classes {

@@ -60,6 +60,11 @@ fn refusal(impossible: Board) -> Text {
   "accepted"
 }
 
+test "a factory with no classes says so" {
+  expect BoardShop { ..shop, classes: Map() }.cheapest(board, 5) fails NoClass(reason)
+    and "{reason}" == "the factory lists no classes"
+}
+
 test "a refusal says what stops each class" {
   expect refusal(Board { ..board, smallest: Features { trace: 0.1, spacing: 0.09, drill: 0.3 } })
     == "no class can make this board: fine needs wider spacing; standard needs wider traces"

@@ -30,6 +30,10 @@ pub spec fn grid_fits(
     and line_fits(rows, down, panel.height, panel)
 }
 
+pub spec fn one_fits(board: Outline, panel: Panel) -> Bool {
+  grid_fits(1, 1, false, board, panel) or grid_fits(1, 1, true, board, panel)
+}
+
 fn most_in_line(board: Length, span: Length, panel: Panel) -> Count {
   claim result == 0 or line_fits(result, board, span, panel)
   claim every count: Int {
@@ -52,6 +56,7 @@ fn fill(board: Outline, panel: Panel, is_rotated: Bool) -> Layout {
 // board is rotated only if more fit that way.
 pub fn best_layout(board: Outline, panel: Panel) -> Layout {
   claim if succeeds { result.boards == result.columns * result.rows }
+  claim if succeeds { (result.boards > 0) == one_fits(board, panel) }
   claim if succeeds and result.boards > 0 {
     grid_fits(result.columns, result.rows, result.is_rotated, board, panel)
   }

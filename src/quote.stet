@@ -3,7 +3,9 @@
 import json { Json }
 import ./assembly { AssemblyLine, Part, Work, are_best_buys, is_work }
 import ./bill { Bill }
-import ./fabrication { Board, BoardShop, Fabrication, NoClass, exact_cost, makes_run }
+import ./fabrication {
+  Board, BoardShop, Fabrication, NoClass, can_make, explains, exact_cost, makes_run,
+}
 import ./lookup { listed }
 import ./numbers {
   Money, Percent, Positive, add, add_money, exact_percent, extended, percent_of, share, times,
@@ -144,6 +146,10 @@ fn quote_run(job: Job, factory: Factory, quantity: Positive) -> Quote {
   claim if succeeds { is_itemized(result, job, factory) }
   claim if succeeds { adds_up(result) }
   claim if succeeds { result.total.units == exact_total(result, job, factory) }
+  claim if fails NoClass(refusal) {
+    not can_make(factory.fabrication, job.board)
+      and explains(refusal, factory.fabrication, job.board)
+  }
 
   line = factory.assembly
   fabrication = factory.fabrication.cheapest(job.board, quantity)
@@ -194,6 +200,11 @@ pub fn quote(job: Job, factory: Factory) -> List<Quote> {
     every at, run in result {
       run.quantity == job.quantities[at] and is_sound(run, job, factory)
     }
+  }
+
+  claim if fails NoClass(refusal) {
+    not can_make(factory.fabrication, job.board)
+      and explains(refusal, factory.fabrication, job.board)
   }
 
   job.quantities.map(quantity => quote_run(job, factory, quantity))
