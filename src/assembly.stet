@@ -1,8 +1,10 @@
 // Counts the solder joints, machine setups and spare parts that a parts list needs.
 
-import ./lookup { listed }
+import ./lookup { Unlisted, listed }
 import ./numbers { Count, Money, Percent, Positive, UnitPrice, add, percent_of, product }
-import ./purchasing { Need, Offers, Packaging, Purchase, cheapest_purchase, covers, exact_outlay }
+import ./purchasing {
+  Need, Offers, Packaging, Purchase, cheapest_purchase, covers, exact_outlay, offers_lack,
+}
 
 // `top` and `bottom` are how many go on that side of one board. Each pin makes one solder joint.
 pub data Part { package: Text, pins: Positive, top: Count = 0, bottom: Count = 0, offers: Offers }
@@ -54,6 +56,9 @@ pub spec fn is_work(work: Work, parts: [Part], line: AssemblyLine, mount: Mount)
 
 pub fn AssemblyLine.work(self, parts: Map<Text, Part>, mount: Mount) -> Work {
   claim if succeeds { is_work(result, parts.values(), self, mount) }
+  claim if fails Unlisted(missing) {
+    any _, part in parts { part_lacks(part, missing, self) }
+  }
 
   var joints: Count = 0, soldering: Count = 0, has_top = false, has_bottom = false
   for _, part in parts {
@@ -128,8 +133,24 @@ pub spec fn are_best_buys(
   }
 }
 
+// Whether the line lists a part's package, and the packaging of each of its offers.
+pub spec fn is_listed(part: Part, line: AssemblyLine) -> Bool {
+  line.packages.has(part.package)
+    and every offer in part.offers { line.packagings.has(offer.packaging) }
+}
+
+// Whether `missing` names one of those that the line doesn't list.
+pub spec fn part_lacks(part: Part, missing: Unlisted, line: AssemblyLine) -> Bool {
+  (missing.kind == :package
+      and missing.name == part.package
+      and not line.packages.has(part.package))
+    or offers_lack(part.offers, missing, line.packagings)
+}
+
 fn AssemblyLine.buy_part(self, part: Part, quantity: Positive) -> Purchase {
   claim if succeeds { is_best_buy(result, part, self, quantity) }
+  claim if succeeds { is_listed(part, self) }
+  claim if fails Unlisted(missing) { part_lacks(part, missing, self) }
 
   need = part.need(listed(@packages, :package, part.package), quantity)
   cheapest_purchase(part.offers, need, @packagings)
@@ -142,6 +163,13 @@ pub fn AssemblyLine.buy_parts(
   quantity: Positive,
 ) -> Map<Text, Purchase> {
   claim if succeeds { are_best_buys(result, parts, self, quantity) }
+  claim if succeeds {
+    every _, part in parts { is_listed(part, self) }
+  }
+
+  claim if fails Unlisted(missing) {
+    any _, part in parts { part_lacks(part, missing, self) }
+  }
 
   var purchases = Map<Text, Purchase>()
   for name, part in parts { purchases[name] = @buy_part(part, quantity) }

@@ -1,6 +1,6 @@
 // Decides how many of a part to buy, and from which offer.
 
-import ./lookup { listed }
+import ./lookup { Unlisted, listed }
 import ./numbers { Count, Money, Positive, UnitPrice, add, add_money, extended, product, times }
 
 // One way to buy a part. A price break is another offer, with a higher minimum.
@@ -80,6 +80,17 @@ fn Offer.purchase(self, need: Need, packagings: Map<Text, Packaging>) -> Purchas
 
 fn Purchase.outlay(self) -> Money { add_money(@cost, @loading) }
 
+// Whether `missing` names the packaging of one of the offers, and that isn't listed.
+pub spec fn offers_lack(
+  offers: [Offer],
+  missing: Unlisted,
+  packagings: Map<Text, Packaging>,
+) -> Bool {
+  missing.kind == :packaging
+    and offers.any(offer => offer.packaging == missing.name)
+    and not packagings.has(missing.name)
+}
+
 // Returns the purchase with the least cost of parts plus loading, and of those, the first offer's.
 pub fn cheapest_purchase(offers: Offers, need: Need, packagings: Map<Text, Packaging>) -> Purchase {
   claim if succeeds {
@@ -93,6 +104,12 @@ pub fn cheapest_purchase(offers: Offers, need: Need, packagings: Map<Text, Packa
       }
     }
   }
+
+  claim if succeeds {
+    every offer in offers { packagings.has(offer.packaging) }
+  }
+
+  claim if fails Unlisted(missing) { offers_lack(offers, missing, packagings) }
 
   var best = offers[0].purchase(need, packagings)
   for at in 1..offers.size {

@@ -1,20 +1,15 @@
 // Prices a run of assembled circuit boards. `quote` is the library's entry point.
 
 import json { Json }
-import ./assembly { AssemblyLine, Part, Work, are_best_buys, is_work }
+import ./assembly { AssemblyLine, Part, Work }
 import ./bill { Bill }
-import ./fabrication {
-  Board, BoardShop, Fabrication, NoClass, can_make, explains, exact_cost, makes_run,
-}
-import ./lookup { listed }
+import ./fabrication { Board, BoardShop, Fabrication, NoClass, can_make, explains }
+import ./lookup { Unlisted, listed }
 import ./numbers {
   Money, Percent, Positive, add, add_money, exact_percent, extended, percent_of, share, times,
 }
 import ./purchasing { Purchase, exact_outlay }
-import ./rules {
-  adds_up, exact_total, fewer_cost_no_more, is_itemized, is_planned, is_sound, leftover_cost,
-  placed_cost, spare_cost, test_cost, test_lines, test_setup_cost, test_setup_lines,
-}
+import ./rules
 
 pub data Job {
   board: Board,
@@ -66,9 +61,9 @@ fn part_costs(purchases: Map<Text, Purchase>) -> PartCosts {
   }
 
   claim if succeeds {
-    result.placed.units == purchases.values().sum(placed_cost)
-      and result.spare.units == purchases.values().sum(spare_cost)
-      and result.leftover.units == purchases.values().sum(leftover_cost)
+    result.placed.units == purchases.values().sum(rules.placed_cost)
+      and result.spare.units == purchases.values().sum(rules.spare_cost)
+      and result.leftover.units == purchases.values().sum(rules.leftover_cost)
       and result.loading.units == purchases.values().sum(purchase => purchase.loading.units)
   }
 
@@ -118,12 +113,12 @@ fn Factory.add_tests(
   edit per_board: Bill,
 ) {
   claim if succeeds {
-    one_time.lines() == (old one_time).lines() + test_setup_lines(tests, self)
-      and per_board.lines() == (old per_board).lines() + test_lines(tests, self, quantity)
+    one_time.lines() == (old one_time).lines() + rules.test_setup_lines(tests, self)
+      and per_board.lines() == (old per_board).lines() + rules.test_lines(tests, self, quantity)
   }
 
-  spec setups = tests.sum(name => test_setup_cost(name, self))
-  spec testing = tests.sum(name => test_cost(name, self, quantity))
+  spec setups = tests.sum(name => rules.test_setup_cost(name, self))
+  spec testing = tests.sum(name => rules.test_cost(name, self, quantity))
   claim if succeeds {
     one_time.total.units == (old one_time).total.units + setups
       and one_time.rushed_cents() == (old one_time).rushed_cents() + setups
@@ -140,12 +135,17 @@ fn Factory.add_tests(
 
 fn quote_run(job: Job, factory: Factory, quantity: Positive) -> Quote {
   claim if succeeds {
-    result.quantity == quantity and is_planned(result, job, factory)
+    result.quantity == quantity and rules.is_planned(result, job, factory)
   }
 
-  claim if succeeds { is_itemized(result, job, factory) }
-  claim if succeeds { adds_up(result) }
-  claim if succeeds { result.total.units == exact_total(result, job, factory) }
+  claim if succeeds { rules.is_itemized(result, job, factory) }
+  claim if succeeds { rules.adds_up(result) }
+  claim if succeeds {
+    result.total.units == rules.exact_total(result, job, factory)
+  }
+
+  claim if succeeds { rules.is_all_listed(job, factory) }
+  claim if fails Unlisted(missing) { rules.is_missing(missing, job, factory) }
   claim if fails NoClass(refusal) {
     not can_make(factory.fabrication, job.board)
       and explains(refusal, factory.fabrication, job.board)
@@ -198,10 +198,12 @@ pub fn quote(job: Job, factory: Factory) -> List<Quote> {
   claim if succeeds { result.size == job.quantities.size }
   claim if succeeds {
     every at, run in result {
-      run.quantity == job.quantities[at] and is_sound(run, job, factory)
+      run.quantity == job.quantities[at] and rules.is_sound(run, job, factory)
     }
   }
 
+  claim if succeeds { rules.is_all_listed(job, factory) }
+  claim if fails Unlisted(missing) { rules.is_missing(missing, job, factory) }
   claim if fails NoClass(refusal) {
     not can_make(factory.fabrication, job.board)
       and explains(refusal, factory.fabrication, job.board)
@@ -222,12 +224,12 @@ pub proof fn fewer_boards_never_cost_more(job: Job, factory: Factory, quantities
   }
 
   prove every few: Quote, many: Quote {
-    if is_sound(few, job, factory)
-        and is_sound(many, reorder, factory)
+    if rules.is_sound(few, job, factory)
+        and rules.is_sound(many, reorder, factory)
         and few.quantity <= many.quantity {
       few.total <= many.total
     }
   } by {
-    fewer_cost_no_more(few, many, job, factory)
+    rules.fewer_cost_no_more(few, many, job, factory)
   }
 }

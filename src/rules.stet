@@ -3,12 +3,15 @@
 
 part fewer_boards
 
-import ./assembly { AssemblyLine, Part, are_best_buys, is_best_buy, is_work, supplies }
+import ./assembly {
+  AssemblyLine, Part, are_best_buys, is_best_buy, is_listed, is_work, part_lacks, supplies,
+}
 import ./bill { Charge, Line }
 import ./fabrication { Board, BoardShop, Fabrication, exact_cost, is_cheapest, makes_run }
+import ./lookup { Unlisted }
 import ./numbers { Money, Percent, Positive, exact_percent, exact_price, is_nearest_share }
 import ./purchasing { Purchase, exact_outlay }
-import ./quote { Factory, Job, Quote, Rush, TestPrice }
+import ./quote { Factory, Job, Quote, Rush }
 
 // What holds of every quote.
 pub spec fn is_sound(run: Quote, job: Job, factory: Factory) -> Bool {
@@ -123,4 +126,22 @@ pub spec fn exact_total(run: Quote, job: Job, factory: Factory) -> Int {
   unrushed = work + run.purchases.values().sum(exact_outlay)
   rush = rush_of(job, factory) else return unrushed
   unrushed + rush.fee.units + exact_percent(rush.percent, work)
+}
+
+// Whether the job really uses a name that the factory doesn't list.
+pub spec fn is_missing(missing: Unlisted, job: Job, factory: Factory) -> Bool {
+  match missing.kind {
+    :package | :packaging => any _, part in job.parts {
+      part_lacks(part, missing, factory.assembly)
+    }
+    :test => job.tests.has(missing.name) and not factory.tests.has(missing.name)
+    :rush => job.rush == missing.name and not factory.rushes.has(missing.name)
+  }
+}
+
+// Whether the factory lists every name that the job uses.
+pub spec fn is_all_listed(job: Job, factory: Factory) -> Bool {
+  (every _, part in job.parts { is_listed(part, factory.assembly) })
+    and (every name in job.tests { factory.tests.has(name) })
+    and if job.rush is some(name) { factory.rushes.has(name) } else { true }
 }
