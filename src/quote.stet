@@ -6,7 +6,8 @@ import ./bill { Bill }
 import ./fabrication { Board, BoardShop, Fabrication, NoClass, can_make, explains }
 import ./lookup { Unlisted, listed }
 import ./numbers {
-  Money, Percent, Positive, add, add_money, exact_percent, extended, percent_of, share, times,
+  Money, Percent, Positive, TooLarge, add, add_money, exact_percent, extended, percent_of, share,
+  times,
 }
 import ./purchasing { Purchase, exact_outlay }
 import ./rules
@@ -55,6 +56,7 @@ pub Quote is Json
 data PartCosts { placed: Money = 0, spare: Money = 0, leftover: Money = 0, loading: Money = 0 }
 
 fn part_costs(purchases: Map<Text, Purchase>) -> PartCosts {
+  proved require every _, purchase in purchases { rules.leftover_cost(purchase) >= 0 }
   claim if succeeds {
     result.placed.units + result.spare.units + result.leftover.units + result.loading.units
       == purchases.values().sum(exact_outlay)
@@ -126,6 +128,14 @@ fn Factory.add_tests(
       and per_board.rushed_cents() == (old per_board).rushed_cents() + testing
   }
 
+  claim if succeeds {
+    every name in tests { @tests.has(name) }
+  }
+
+  claim if fails Unlisted(missing) {
+    missing.kind == :test and tests.has(missing.name) and not @tests.has(missing.name)
+  }
+
   for name in tests {
     price = listed(@tests, :test, name)
     one_time.add(:test_setup(name), price.setup)
@@ -178,6 +188,7 @@ fn quote_run(job: Job, factory: Factory, quantity: Positive) -> Quote {
     listed(factory.rushes, :rush, name).add_to(edit one_time, edit per_board)
   }
 
+  proof sum_join(one_time.items, per_board.items, item => item.amount.units)
   total = add_money(one_time.total, per_board.total)
   average = share(total, quantity)
   Quote {
@@ -194,7 +205,9 @@ fn quote_run(job: Job, factory: Factory, quantity: Positive) -> Quote {
 }
 
 // Returns a quote for each of the job's quantities, in their order.
-pub fn quote(job: Job, factory: Factory) -> List<Quote> {
+pub fn quote(job: Job, factory: Factory) -> List<Quote> fails NoClass | Unlisted | TooLarge {
+  claim never panics
+  claim terminates
   claim if succeeds { result.size == job.quantities.size }
   claim if succeeds {
     every at, run in result {
