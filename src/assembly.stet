@@ -1,7 +1,8 @@
 // Counts the solder joints, machine setups and spare parts that a parts list needs.
 
 import ./lookup { Unlisted, listed }
-import ./numbers { Count, Money, Percent, Positive, UnitPrice, add, percent_of, product }
+import ./numbers { Count, Money, Percent, Positive, TooLarge, UnitPrice, add, percent_of, product }
+import ./ordinary
 import ./purchasing {
   Need, Offers, Packaging, Purchase, cheapest_purchase, covers, exact_outlay, offers_lack,
 }
@@ -60,6 +61,14 @@ pub fn AssemblyLine.work(self, parts: Map<Text, Part>, mount: Mount) -> Work {
     any _, part in parts { part_lacks(part, missing, self) }
   }
 
+  claim if ordinary.line(self) and ordinary.parts(parts) {
+    if succeeds {
+      result.soldering.units <= parts.size * ordinary.max_part_soldering
+    } else {
+      never fails TooLarge
+    }
+  }
+
   var joints: Count = 0, soldering: Count = 0, has_top = false, has_bottom = false
   for _, part in parts {
     spec done = parts.values()[..parts.size - _rest.size()]
@@ -68,10 +77,19 @@ pub fn AssemblyLine.work(self, parts: Map<Text, Part>, mount: Mount) -> Work {
     invariant soldering == done.sum(each => soldering_of(each, self, mount))
     invariant has_top == done.any(each => has_mount(each, self, mount) and each.top > 0)
     invariant has_bottom == done.any(each => has_mount(each, self, mount) and each.bottom > 0)
+    invariant if ordinary.line(self) and ordinary.parts(parts) {
+      joints <= done.size * ordinary.max_part_joints
+        and soldering <= done.size * ordinary.max_part_soldering
+    }
 
     package = listed(@packages, :package, part.package)
     if package.mount != mount { continue }
     part_joints = product(part.pins, add(part.top, part.bottom))
+    prove if ordinary.line(self) and ordinary.parts(parts) {
+      part_joints <= ordinary.max_part_joints
+        and package.per_joint.units * part_joints <= ordinary.max_part_soldering
+    }
+
     joints = add(joints, part_joints)
     soldering = add(soldering, product(package.per_joint.units, part_joints))
     has_top = has_top or part.top > 0
@@ -152,6 +170,10 @@ fn AssemblyLine.buy_part(self, part: Part, quantity: Positive) -> Purchase {
   claim if succeeds { is_listed(part, self) }
   claim if fails Unlisted(missing) { part_lacks(part, missing, self) }
 
+  claim if ordinary.line(self) and ordinary.part(part) and quantity <= ordinary.max_quantity {
+    if succeeds { exact_outlay(result) <= ordinary.max_part_cents } else { never fails TooLarge }
+  }
+
   need = part.need(listed(@packages, :package, part.package), quantity)
   cheapest_purchase(part.offers, need, @packagings)
 }
@@ -169,6 +191,14 @@ pub fn AssemblyLine.buy_parts(
 
   claim if fails Unlisted(missing) {
     any _, part in parts { part_lacks(part, missing, self) }
+  }
+
+  claim if ordinary.line(self) and ordinary.parts(parts) and quantity <= ordinary.max_quantity {
+    if succeeds {
+      every _, purchase in result { exact_outlay(purchase) <= ordinary.max_part_cents }
+    } else {
+      never fails TooLarge
+    }
   }
 
   var purchases = Map<Text, Purchase>()

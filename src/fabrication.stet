@@ -1,6 +1,7 @@
 // Chooses the manufacturing class and the panel that make the bare boards for the least money.
 
-import ./numbers { Length, Money, Positive, add_money, times }
+import ./numbers { Length, Money, Positive, TooLarge, add_money, times }
+import ./ordinary
 import ./panels { Layout, Outline, Panel, best_layout, grid_fits, one_fits }
 
 // The smallest features that a board has, or that a class can make.
@@ -171,6 +172,10 @@ fn BoardShop.plan_at(
     }
   }
 
+  claim if ordinary.shop(self) and ordinary.price(price) and quantity <= ordinary.max_quantity {
+    succeeds and if result is some(plan) { exact_cost(plan) <= ordinary.max_board_cents }
+  }
+
   if price.layers != board.layers { return none }
   panel = @panels.get(price.panel) else panic("every price's panel is listed")
   layout = best_layout(board.size, panel)
@@ -223,6 +228,10 @@ pub fn BoardShop.cheapest(self, board: Board, quantity: Positive) -> Fabrication
   }
 
   claim if fails NoClass(refusal) { not can_make(self, board) and explains(refusal, self, board) }
+
+  claim if ordinary.shop(self) and quantity <= ordinary.max_quantity {
+    if succeeds { exact_cost(result) <= ordinary.max_board_cents } else { never fails TooLarge }
+  }
 
   var best: Fabrication? = none
   for name, class in @classes {

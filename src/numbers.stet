@@ -38,12 +38,14 @@ pub fn product(a: Count, b: Count) -> Count {
 
 pub fn add_money(a: Money, b: Money) -> Money {
   claim if succeeds { result == a + b }
+  claim fails == (a.units + b.units > Int.max_value())
 
   a.checked_add(b) else fail TooLarge {}
 }
 
 pub fn times(price: Money, count: Count) -> Money {
   claim if succeeds { result.units == price.units * count }
+  claim fails == (price.units * count > Int.max_value())
 
   Money.units(product(price.units, count))
 }
@@ -61,6 +63,8 @@ pub fn extended(price: UnitPrice, count: Count) -> Money {
     (result.units - 1) * 1000 < price.units * count <= result.units * 1000
   }
 
+  claim fails == (exact_price(price, count) > Int.max_value())
+
   Money.units(price.units.mul_div(count, 1000, :ceiling) else fail TooLarge {})
 }
 
@@ -69,6 +73,8 @@ pub fn percent_of(percent: Percent, count: Count) -> Count {
   claim if succeeds {
     (result - 1) * 10_000 < percent.units * count <= result * 10_000
   }
+
+  claim fails == (exact_percent(percent, count) > Int.max_value())
 
   percent.units.mul_div(count, 10_000, :ceiling) else fail TooLarge {}
 }

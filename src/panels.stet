@@ -1,6 +1,7 @@
 // Fits boards onto a panel. They all face the same way, in whole rows and columns.
 
 import ./numbers { Clearance, Count, Length, Millimeters, product }
+import ./ordinary
 
 pub data Outline { width: Length, height: Length }
 
@@ -47,6 +48,12 @@ fn most_in_line(board: Length, span: Length, panel: Panel) -> Count {
 }
 
 fn fill(board: Outline, panel: Panel, is_rotated: Bool) -> Layout {
+  claim if succeeds {
+    every across: Int, down: Int {
+      if grid_fits(across, down, is_rotated, board, panel) { across * down <= result.boards }
+    }
+  }
+
   columns = most_in_line(if is_rotated { board.height } else { board.width }, panel.width, panel)
   rows = most_in_line(if is_rotated { board.width } else { board.height }, panel.height, panel)
   Layout { columns, rows, is_rotated, boards: product(columns, rows) }
@@ -71,6 +78,8 @@ pub fn best_layout(board: Outline, panel: Panel) -> Layout {
   claim if succeeds {
     result.boards * board.width.units * board.height.units <= panel.width.units * panel.height.units
   }
+
+  claim if ordinary.panel(panel) { succeeds }
 
   upright = fill(board, panel, is_rotated: false)
   rotated = fill(board, panel, is_rotated: true)

@@ -1,7 +1,10 @@
 // Decides how many of a part to buy, and from which offer.
 
 import ./lookup { Unlisted, listed }
-import ./numbers { Count, Money, Positive, UnitPrice, add, add_money, extended, product, times }
+import ./numbers {
+  Count, Money, Positive, TooLarge, UnitPrice, add, add_money, extended, product, times,
+}
+import ./ordinary
 
 // One way to buy a part. A price break is another offer, with a higher minimum.
 pub data Offer { packaging: Text, each: UnitPrice, minimum: Positive = 1, multiple: Positive = 1 }
@@ -65,6 +68,10 @@ fn Offer.purchase(self, need: Need, packagings: Map<Text, Packaging>) -> Purchas
     }
   }
 
+  claim if ordinary.offer(self) and ordinary.need(need) and ordinary.packagings(packagings) {
+    if succeeds { exact_outlay(result) <= ordinary.max_part_cents } else { never fails TooLarge }
+  }
+
   packaging = listed(packagings, :packaging, @packaging)
   spares = add(need.spares, product(need.loads, packaging.lost))
   bought = @smallest_order(add(need.placed, spares))
@@ -110,6 +117,10 @@ pub fn cheapest_purchase(offers: Offers, need: Need, packagings: Map<Text, Packa
   }
 
   claim if fails Unlisted(missing) { offers_lack(offers, missing, packagings) }
+
+  claim if offers.all(ordinary.offer) and ordinary.need(need) and ordinary.packagings(packagings) {
+    if succeeds { exact_outlay(result) <= ordinary.max_part_cents } else { never fails TooLarge }
+  }
 
   var best = offers[0].purchase(need, packagings)
   for at in 1..offers.size {
