@@ -13,9 +13,13 @@ pub proof fn fewer_cost_no_more(few: Quote, many: Quote, job: Job, factory: Fact
   parts_cost_no_more(
     few.purchases, few.quantity, many.purchases, many.quantity, job.parts, factory.assembly,
   )
-  work_costs_no_more(few, many, job, factory)
+  work_costs_no_more(plan_of(few), plan_of(many), job, factory)
   if rush_of(job, factory) is some(rush) {
-    percent_rises(rush.percent, all_work(few, job, factory), all_work(many, job, factory))
+    percent_rises(
+      rush.percent,
+      all_work(plan_of(few), job, factory),
+      all_work(plan_of(many), job, factory),
+    )
   }
 }
 
@@ -95,7 +99,7 @@ proof fn parts_cost_no_more(
   }
 }
 
-proof fn work_costs_no_more(few: Quote, many: Quote, job: Job, factory: Factory) {
+proof fn work_costs_no_more(few: Plan, many: Plan, job: Job, factory: Factory) {
   require few.quantity <= many.quantity, exact_cost(few.fabrication) <= exact_cost(many.fabrication)
   require few.surface == many.surface, few.through_hole == many.through_hole
   claim 0 <= all_work(few, job, factory) <= all_work(many, job, factory)

@@ -11,65 +11,98 @@ import ./fabrication { Board, BoardShop, Fabrication, exact_cost, is_cheapest, m
 import ./lookup { Unlisted }
 import ./numbers { Money, Percent, Positive, exact_percent, exact_price, is_nearest_share }
 import ./purchasing { Purchase, exact_outlay }
-import ./quote { Factory, Job, Quote, Rush }
+import ./quote { Factory, Job, Plan, Quote, Rush }
 
-// What holds of every quote.
+// What holds of every quote. Each cost is on its own line of the right bill, with no other lines.
 pub spec fn is_sound(run: Quote, job: Job, factory: Factory) -> Bool {
-  is_planned(run, job, factory)
-    and is_itemized(run, job, factory)
-    and adds_up(run)
-    and run.total.units == exact_total(run, job, factory)
-}
-
-// The bare boards and the parts are the cheapest that will do, and all the work is counted.
-pub spec fn is_planned(run: Quote, job: Job, factory: Factory) -> Bool {
-  is_cheapest(run.fabrication, factory.fabrication, job.board, run.quantity)
-    and are_best_buys(run.purchases, job.parts, factory.assembly, run.quantity)
-    and is_work(run.surface, job.parts.values(), factory.assembly, :surface)
-    and is_work(run.through_hole, job.parts.values(), factory.assembly, :through_hole)
-}
-
-// Each cost is on its own line of the right bill, and there are no other lines.
-pub spec fn is_itemized(run: Quote, job: Job, factory: Factory) -> Bool {
-  run.one_time.lines() == one_time_lines(run, job, factory)
-    and run.per_board.lines() == per_board_lines(run, job, factory)
-}
-
-// The total is the sum of the items, and the average is the nearest cent to each board's share.
-pub spec fn adds_up(run: Quote) -> Bool {
-  run.total.units == (run.one_time.items + run.per_board.items).sum(item => item.amount.units)
+  plan = plan_of(run)
+  is_planned(plan, job, factory)
+    and run.one_time.lines() == one_time_lines(plan, job, factory)
+    and run.per_board.lines() == per_board_lines(plan, job, factory)
+    and run.total.units == (run.one_time.items + run.per_board.items).sum(item => item.amount.units)
+    and run.total.units == exact_total(plan, job, factory)
     and is_nearest_share(run.average, run.total, run.quantity)
 }
 
-spec fn one_time_lines(run: Quote, job: Job, factory: Factory) -> [Line] {
-  line = factory.assembly
-  making: [Line] = [
-    (:tooling, run.fabrication.price.tooling.units),
-    (:stencils, line.stencil.units * run.surface.sides),
-    (:surface_setup, line.surface_setup.units * run.surface.sides),
-    (:through_hole_setup, line.through_hole_setup.units * run.through_hole.sides),
-    (:loading, run.purchases.values().sum(purchase => purchase.loading.units)),
-  ]
-  unrushed = making + test_setup_lines(job.tests.keys(), factory)
-  rush = rush_of(job, factory) else return unrushed
-  unrushed
-    + [(:rush, rush.fee.units + exact_percent(rush.percent, one_time_work(run, job, factory)))]
+spec fn plan_of(run: Quote) -> Plan {
+  Quote { quantity, fabrication, surface, through_hole, purchases, .. } = run
+  Plan { quantity, fabrication, surface, through_hole, purchases }
 }
 
-spec fn per_board_lines(run: Quote, job: Job, factory: Factory) -> [Line] {
-  purchases = run.purchases.values()
-  making: [Line] = [
-    (:panels, run.fabrication.panels_cost.units),
+// The bare boards and the parts are the cheapest that will do, and all the work is counted.
+pub spec fn is_planned(plan: Plan, job: Job, factory: Factory) -> Bool {
+  is_cheapest(plan.fabrication, factory.fabrication, job.board, plan.quantity)
+    and are_best_buys(plan.purchases, job.parts, factory.assembly, plan.quantity)
+    and is_work(plan.surface, job.parts.values(), factory.assembly, :surface)
+    and is_work(plan.through_hole, job.parts.values(), factory.assembly, :through_hole)
+}
+
+// Whatever lines the bills have, a customer pays once for the work, the purchases and the rush, and
+// for nothing else.
+pub spec fn exact_total(plan: Plan, job: Job, factory: Factory) -> Int {
+  work = all_work(plan, job, factory)
+  unrushed = work + plan.purchases.values().sum(exact_outlay)
+  rush = rush_of(job, factory) else return unrushed
+  unrushed + rush.fee.units + exact_percent(rush.percent, work)
+}
+
+// The factory's work is what a rush's percentage applies to. It leaves out parts and loading.
+spec fn all_work(plan: Plan, job: Job, factory: Factory) -> Int {
+  one_time_work(plan, job, factory)
+    + making_work(plan)
+    + job.tests.keys().sum(name => test_cost(name, factory, plan.quantity))
+}
+
+spec fn one_time_work(plan: Plan, job: Job, factory: Factory) -> Int {
+  setup_work(plan, factory.assembly) + job.tests.keys().sum(name => test_setup_cost(name, factory))
+}
+
+pub spec fn setup_work(plan: Plan, line: AssemblyLine) -> Int {
+  plan.fabrication.price.tooling.units
+    + (line.stencil.units + line.surface_setup.units) * plan.surface.sides
+    + line.through_hole_setup.units * plan.through_hole.sides
+}
+
+pub spec fn making_work(plan: Plan) -> Int {
+  plan.fabrication.panels_cost.units
+    + exact_price(plan.surface.soldering, plan.quantity)
+    + exact_price(plan.through_hole.soldering, plan.quantity)
+}
+
+pub spec fn one_time_lines(plan: Plan, job: Job, factory: Factory) -> [Line] {
+  unrushed = setup_lines(plan, factory.assembly) + test_setup_lines(job.tests.keys(), factory)
+  rush = rush_of(job, factory) else return unrushed
+  on_one_time = exact_percent(rush.percent, one_time_work(plan, job, factory))
+  unrushed + [(:rush, rush.fee.units + on_one_time)]
+}
+
+pub spec fn per_board_lines(plan: Plan, job: Job, factory: Factory) -> [Line] {
+  unrushed = making_lines(plan) + test_lines(job.tests.keys(), factory, plan.quantity)
+  rush = rush_of(job, factory) else return unrushed
+  on_one_time = exact_percent(rush.percent, one_time_work(plan, job, factory))
+  unrushed + [(:rush, exact_percent(rush.percent, all_work(plan, job, factory)) - on_one_time)]
+}
+
+pub spec fn setup_lines(plan: Plan, line: AssemblyLine) -> [Line] {
+  [
+    (:tooling, plan.fabrication.price.tooling.units),
+    (:stencils, line.stencil.units * plan.surface.sides),
+    (:surface_setup, line.surface_setup.units * plan.surface.sides),
+    (:through_hole_setup, line.through_hole_setup.units * plan.through_hole.sides),
+    (:loading, plan.purchases.values().sum(purchase => purchase.loading.units)),
+  ]
+}
+
+pub spec fn making_lines(plan: Plan) -> [Line] {
+  purchases = plan.purchases.values()
+  [
+    (:panels, plan.fabrication.panels_cost.units),
     (:placed_parts, purchases.sum(placed_cost)),
     (:spare_parts, purchases.sum(spare_cost)),
     (:leftover_parts, purchases.sum(leftover_cost)),
-    (:surface_soldering, exact_price(run.surface.soldering, run.quantity)),
-    (:through_hole_soldering, exact_price(run.through_hole.soldering, run.quantity)),
+    (:surface_soldering, exact_price(plan.surface.soldering, plan.quantity)),
+    (:through_hole_soldering, exact_price(plan.through_hole.soldering, plan.quantity)),
   ]
-  unrushed = making + test_lines(job.tests.keys(), factory, run.quantity)
-  rush = rush_of(job, factory) else return unrushed
-  on_one_time = exact_percent(rush.percent, one_time_work(run, job, factory))
-  unrushed + [(:rush, exact_percent(rush.percent, all_work(run, job, factory)) - on_one_time)]
 }
 
 pub spec fn placed_cost(purchase: Purchase) -> Int {
@@ -102,32 +135,6 @@ pub spec fn test_cost(name: Text, factory: Factory, quantity: Int) -> Int {
 
 spec fn rush_of(job: Job, factory: Factory) -> Rush? { factory.rushes.get(try job.rush) }
 
-// The factory's work is what a rush's percentage applies to. It leaves out parts and loading.
-pub spec fn one_time_work(run: Quote, job: Job, factory: Factory) -> Int {
-  line = factory.assembly
-  run.fabrication.price.tooling.units
-    + (line.stencil.units + line.surface_setup.units) * run.surface.sides
-    + line.through_hole_setup.units * run.through_hole.sides
-    + job.tests.keys().sum(name => test_setup_cost(name, factory))
-}
-
-pub spec fn all_work(run: Quote, job: Job, factory: Factory) -> Int {
-  one_time_work(run, job, factory)
-    + run.fabrication.panels_cost.units
-    + exact_price(run.surface.soldering, run.quantity)
-    + exact_price(run.through_hole.soldering, run.quantity)
-    + job.tests.keys().sum(name => test_cost(name, factory, run.quantity))
-}
-
-// Whatever lines the bills have, a customer pays once for the work, the purchases and the rush, and
-// for nothing else.
-pub spec fn exact_total(run: Quote, job: Job, factory: Factory) -> Int {
-  work = all_work(run, job, factory)
-  unrushed = work + run.purchases.values().sum(exact_outlay)
-  rush = rush_of(job, factory) else return unrushed
-  unrushed + rush.fee.units + exact_percent(rush.percent, work)
-}
-
 // Whether the job really uses a name that the factory doesn't list.
 pub spec fn is_missing(missing: Unlisted, job: Job, factory: Factory) -> Bool {
   match missing.kind {
@@ -141,7 +148,11 @@ pub spec fn is_missing(missing: Unlisted, job: Job, factory: Factory) -> Bool {
 
 // Whether the factory lists every name that the job uses.
 pub spec fn is_all_listed(job: Job, factory: Factory) -> Bool {
-  (every _, part in job.parts { is_listed(part, factory.assembly) })
-    and (every name in job.tests { factory.tests.has(name) })
+  lists_services(job, factory) and every _, part in job.parts { is_listed(part, factory.assembly) }
+}
+
+// Whether it lists the job's tests and its rush.
+pub spec fn lists_services(job: Job, factory: Factory) -> Bool {
+  (every name in job.tests { factory.tests.has(name) })
     and if job.rush is some(name) { factory.rushes.has(name) } else { true }
 }
