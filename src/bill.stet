@@ -45,6 +45,8 @@ pub type Line = (Charge, Int)
 pub spec fn Bill.lines(self) -> [Line] { @items.map(item => (item.charge, item.amount.units)) }
 
 pub spec fn Bill.rushed_cents(self) -> Int {
+  claim 0 <= result <= @total.units
+
   @items.sum(item => if item.charge.is_rushed() { item.amount.units } else { 0 })
 }
 
@@ -57,6 +59,8 @@ pub fn Bill.add(edit self, charge: Charge, amount: Money) {
   claim if succeeds {
     @rushed_cents() == (old self).rushed_cents() + if charge.is_rushed() { amount.units } else { 0 }
   }
+
+  claim fails == ((old self).total.units + amount.units > Int.max_value())
 
   @total = add_money(@total, amount)
   @items.push(Item { charge, amount })

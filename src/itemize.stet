@@ -5,7 +5,7 @@ part of quote
 data Bills { one_time: Bill, per_board: Bill }
 
 fn Plan.itemize(self, job: Job, factory: Factory) -> Bills {
-  proved require every _, purchase in @purchases { rules.leftover_cost(purchase) >= 0 }
+  proved require every _, purchase in @purchases { pays_for_spares(purchase) }
   claim if succeeds {
     result.one_time.lines() == rules.one_time_lines(self, job, factory)
       and result.per_board.lines() == rules.per_board_lines(self, job, factory)
@@ -18,6 +18,7 @@ fn Plan.itemize(self, job: Job, factory: Factory) -> Bills {
 
   claim if succeeds { rules.lists_services(job, factory) }
   claim if fails Unlisted(missing) { rules.is_missing(missing, job, factory) }
+  claim if fails TooLarge(_) { rules.exact_total(self, job, factory) > Int.max_value() }
 
   parts = part_costs(@purchases)
   var one_time = @setup_bill(factory.assembly, parts), per_board = @making_bill(parts)
@@ -37,6 +38,8 @@ fn Plan.setup_bill(self, line: AssemblyLine, parts: PartCosts) -> Bill {
       and result.total.units == result.rushed_cents() + parts.loading.units
   }
 
+  claim if rules.setup_work(self, line) + parts.loading.units <= Int.max_value() { succeeds }
+
   var costs = Bill()
   costs.add(:tooling, @fabrication.price.tooling)
   costs.add(:stencils, times(line.stencil, @surface.sides))
@@ -47,13 +50,15 @@ fn Plan.setup_bill(self, line: AssemblyLine, parts: PartCosts) -> Bill {
 }
 
 fn Plan.making_bill(self, parts: PartCosts) -> Bill {
+  spec bought = parts.placed.units + parts.spare.units + parts.leftover.units
   proved require parts.are_for(@purchases)
   claim if succeeds {
     result.lines() == rules.making_lines(self)
       and result.rushed_cents() == rules.making_work(self)
-      and result.total.units
-        == result.rushed_cents() + parts.placed.units + parts.spare.units + parts.leftover.units
+      and result.total.units == result.rushed_cents() + bought
   }
+
+  claim if rules.making_work(self) + bought <= Int.max_value() { succeeds }
 
   var costs = Bill()
   costs.add(:panels, @fabrication.panels_cost)
@@ -75,14 +80,20 @@ spec fn PartCosts.are_for(self, purchases: Map<Text, Purchase>) -> Bool {
     and @loading.units == purchases.values().sum(purchase => purchase.loading.units)
 }
 
+spec fn pays_for_spares(purchase: Purchase) -> Bool {
+  purchase.need.placed + purchase.spares <= purchase.bought and rules.leftover_cost(purchase) >= 0
+}
+
 fn part_costs(purchases: Map<Text, Purchase>) -> PartCosts {
-  proved require every _, purchase in purchases { rules.leftover_cost(purchase) >= 0 }
+  proved require every _, purchase in purchases { pays_for_spares(purchase) }
   claim if succeeds {
     result.placed.units + result.spare.units + result.leftover.units + result.loading.units
       == purchases.values().sum(exact_outlay)
   }
 
   claim if succeeds { result.are_for(purchases) }
+
+  claim if purchases.values().sum(exact_outlay) <= Int.max_value() { succeeds }
 
   var costs = PartCosts {}
   for _, purchase in purchases {
@@ -115,6 +126,9 @@ fn Rush.add_to(self, edit one_time: Bill, edit per_board: Bill) {
     one_time.total.units == (old one_time).total.units + @fee.units + one_time_share
       and per_board.total.units == (old per_board).total.units + surcharge - one_time_share
   }
+
+  spec subtotal = (old one_time).total.units + (old per_board).total.units
+  claim if subtotal + @fee.units + surcharge <= Int.max_value() { succeeds }
 
   on_one_time = @surcharge(one_time.rushed_total())
   on_both = @surcharge(add_money(one_time.rushed_total(), per_board.rushed_total()))
@@ -150,6 +164,9 @@ fn Factory.add_tests(
   claim if fails Unlisted(missing) {
     missing.kind == :test and tests.has(missing.name) and not @tests.has(missing.name)
   }
+
+  spec subtotal = (old one_time).total.units + (old per_board).total.units
+  claim if subtotal + setups + testing <= Int.max_value() { never fails TooLarge }
 
   for name in tests {
     price = listed(@tests, :test, name)

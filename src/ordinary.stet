@@ -1,14 +1,16 @@
 // Says which jobs and prices are proved never to be refused as TooLarge. These aren't limits on the
 // input. A larger job is still quoted, as long as its counts and amounts fit in 64 bits.
 
-import ./assembly { AssemblyLine, Part }
-import ./fabrication { BoardShop, PanelPrice }
+import ./assembly { AssemblyLine, Part, Work }
+import ./fabrication { BoardShop, PanelPrice, exact_cost }
 import ./numbers { Money }
 import ./panels { Panel }
-import ./purchasing { Need, Offer, Packaging }
+import ./purchasing { Need, Offer, Packaging, exact_outlay }
+import ./quote { Factory, Job, Plan, Rush }
 
 pub const max_quantity = 10_000
 pub const max_parts = 1000
+pub const max_tests = 1000
 pub const max_part_joints = 100_000
 
 pub spec fn charge(amount: Money) -> Bool { amount <= 10_000_000 }
@@ -52,12 +54,42 @@ pub spec fn line(tables: AssemblyLine) -> Bool {
     }
 }
 
+pub spec fn rush(terms: Rush) -> Bool { charge(terms.fee) and terms.percent <= 1000 }
+
+pub spec fn factory(tables: Factory) -> Bool {
+  shop(tables.fabrication)
+    and line(tables.assembly)
+    and (every _, test in tables.tests { charge(test.setup) and charge(test.per_board) })
+    and every _, terms in tables.rushes { rush(terms) }
+}
+
+pub spec fn job(order: Job) -> Bool {
+  parts(order.parts)
+    and order.tests.size <= max_tests
+    and every quantity in order.quantities { quantity <= max_quantity }
+}
+
 // The rest follow from those, and carry the proof from one function to the next.
 
 pub const max_board_cents = 20_000_000_000_000
+pub const max_test_cents = 20_000_000_000_000
+pub const max_work_cents = 300_000_000_000_000_000
 pub const max_part_cents = 4_000_000_000_000_000
 pub const max_part_soldering = 10_000_000_000_000  // This is in a UnitPrice's units.
 
 pub spec fn need(counts: Need) -> Bool {
   counts.placed <= 100_000_000 and counts.spares <= 100_000_000 and counts.loads <= 2
+}
+
+spec fn work(counts: Work) -> Bool {
+  counts.sides <= 2 and counts.soldering.units <= max_parts * max_part_soldering
+}
+
+pub spec fn plan(run: Plan) -> Bool {
+  run.quantity <= max_quantity
+    and exact_cost(run.fabrication) <= max_board_cents
+    and work(run.surface)
+    and work(run.through_hole)
+    and run.purchases.size <= max_parts
+    and every _, purchase in run.purchases { exact_outlay(purchase) <= max_part_cents }
 }

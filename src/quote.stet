@@ -11,6 +11,7 @@ import ./numbers {
   Money, Percent, Positive, TooLarge, add, add_money, exact_percent, extended, percent_of, share,
   times,
 }
+import ./ordinary
 import ./purchasing { Purchase, exact_outlay }
 import ./rules
 
@@ -75,6 +76,10 @@ fn quote_run(job: Job, factory: Factory, quantity: Positive) -> Quote {
       and explains(refusal, factory.fabrication, job.board)
   }
 
+  spec is_ordinary =
+    ordinary.job(job) and ordinary.factory(factory) and quantity <= ordinary.max_quantity
+  claim if is_ordinary { never fails TooLarge }
+
   plan = Plan {
     quantity,
     fabrication: factory.fabrication.cheapest(job.board, quantity),
@@ -84,6 +89,7 @@ fn quote_run(job: Job, factory: Factory, quantity: Positive) -> Quote {
   }
 
   prove rules.is_planned(plan, job, factory)
+  proof if is_ordinary { rules.total_fits(plan, job, factory) }
   Bills { one_time, per_board } = plan.itemize(job, factory)
   proof sum_join(one_time.items, per_board.items, item => item.amount.units)
   total = add_money(one_time.total, per_board.total)
@@ -116,6 +122,15 @@ pub fn quote(job: Job, factory: Factory) -> List<Quote> fails NoClass | Unlisted
   claim if fails NoClass(refusal) {
     not can_make(factory.fabrication, job.board)
       and explains(refusal, factory.fabrication, job.board)
+  }
+
+  // A good job is always quoted, as long as its numbers are ordinary ones.
+  claim if ordinary.job(job) and ordinary.factory(factory) { never fails TooLarge }
+  claim if ordinary.job(job)
+      and ordinary.factory(factory)
+      and can_make(factory.fabrication, job.board)
+      and rules.is_all_listed(job, factory) {
+    succeeds
   }
 
   job.quantities.map(quantity => quote_run(job, factory, quantity))

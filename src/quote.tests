@@ -2,7 +2,7 @@ import ./assembly { Package }
 import ./bill { Charge }
 import ./fabrication { Class, Features, PanelPrice }
 import ./lookup { Unlisted }
-import ./numbers { TooLarge }
+import ./numbers { UnitPrice }
 import ./panels { Outline, Panel }
 import ./purchasing { Offer, Packaging }
 
@@ -101,6 +101,45 @@ test "a board with no parts pays for no assembly" {
 
 test "a quantity that's too large to price is refused" {
   expect quote(Job { ..job, quantities: [5, Int.max_value()] }, factory) fails TooLarge {}
+}
+
+test "the largest total is quoted, and one cent more is refused" {
+  most = Money.units(Int.max_value())
+  rushed = Job { ..job, rush: "overnight" }
+  var dear = copy factory
+  dear.rushes["overnight"] = Rush { fee: most - 135.61, percent: 0 }
+  expect quote(rushed, dear)[0].total == most
+
+  dear.rushes["overnight"].fee += 0.01
+  expect quote(rushed, dear) fails TooLarge {}
+}
+
+test "a price that makes any line too large is refused" {
+  most = Int.max_value()
+  var dear = copy factory
+  match each(0..6) {
+    0 => dear.assembly.stencil = Money.units(most)
+    1 => dear.assembly.packagings["tape"].loading = Money.units(most)
+    2 => dear.assembly.packages["pin"].per_joint = UnitPrice.units(most / 6)
+    3 => dear.assembly.packages["pin"].spare_percent = Percent.units(most)
+    4 => dear.tests["x-ray"].per_board = Money.units(most)
+    else => dear.rushes["overnight"].percent = Percent.units(most)
+  }
+
+  large = Job { ..job, tests: Set.of(["x-ray"]), rush: "overnight", quantities: [20_000] }
+  expect quote(large, factory) succeeds
+  expect quote(large, dear) fails TooLarge {}
+}
+
+test "a class or an offer that's too large is refused, though it wouldn't be chosen" {
+  var dear = copy factory
+  dear.fabrication.classes["dear"] = factory.fabrication.classes["standard"]
+  dear.fabrication.classes["dear"].prices[0].per_panel = Money.units(Int.max_value())
+  expect quote(job, dear) fails TooLarge {}
+
+  var bulk = copy job
+  bulk.parts["header"].offers.push(Offer { packaging: "tape", each: 1, minimum: Int.max_value() })
+  expect quote(bulk, factory) fails TooLarge {}
 }
 
 test "a test has a one-time setup and a price for each board" {

@@ -1,7 +1,7 @@
 // Says what a right quote is, for the claims on `quote`. None of this runs, and it calls none of
 // the code that works out a price, so that a slip there can't change both.
 
-part fewer_boards
+part fewer_boards, total_fits
 
 import ./assembly {
   AssemblyLine, Part, are_best_buys, is_best_buy, is_listed, is_work, part_lacks, supplies,
@@ -10,6 +10,7 @@ import ./bill { Charge, Line }
 import ./fabrication { Board, BoardShop, Fabrication, exact_cost, is_cheapest, makes_run }
 import ./lookup { Unlisted }
 import ./numbers { Money, Percent, Positive, exact_percent, exact_price, is_nearest_share }
+import ./ordinary
 import ./purchasing { Purchase, exact_outlay }
 import ./quote { Factory, Job, Plan, Quote, Rush }
 
