@@ -24,7 +24,17 @@ data ClassSample {
 }
 
 data OfferSample { is_reel: Bool, each: Price, minimum: Some, multiple: Some }
-data PartSample { mount: Mount, pins: Some, sides: Sides, count: Some, offers: [OfferSample; 3] }
+
+data PartSample {
+  package: Few,
+  pins: Some,
+  sides: Sides,
+  top: Some,
+  bottom: Some,
+  offer: OfferSample,
+  other_offers: [OfferSample?; 3],
+}
+
 type Sides = top | bottom | both
 
 data Sample {
@@ -32,14 +42,16 @@ data Sample {
   smallest: (Few, Few, Few),
   needs_flex: Bool,
   has_four_layers: Bool,
-  parts: [PartSample?; 3],
-  is_tested: Bool,
-  is_rushed: Bool,
+  parts: [PartSample?; 4],
+  wanted_tests: [Few?; 3],
+  wanted_rush: Few?,
   panels: [PanelSample; 2],
   classes: [ClassSample; 3],
-  packages: [(Price, Price, Few); 2],
+  packages: [(Mount, Price, Price, Few); 4],
   packagings: [(Price, Few); 2],
-  charges: [Price; 7],
+  charges: [Price; 3],
+  tests: [(Price, Price); 4],
+  rushes: [(Price, Price); 4],
 }
 
 fn features(trace: Int, spacing: Int, drill: Int) -> Features {
@@ -56,11 +68,11 @@ fn flex(is_listed: Bool) -> List<Text> {
 
 fn PartSample.part(self) -> Part {
   Part {
-    package: @mount.name,
+    package: "{@package}",
     pins: @pins,
-    top: if @sides == :bottom { 0 } else { @count },
-    bottom: if @sides == :top { 0 } else { 1 },
-    offers: @offers.map(offer => Offer {
+    top: if @sides == :bottom { 0 } else { @top },
+    bottom: if @sides == :top { 0 } else { @bottom },
+    offers: ([@offer] + @other_offers.filter_map(offer => offer)).map(offer => Offer {
       packaging: if offer.is_reel { "1" } else { "0" },
       each: UnitPrice.units(offer.each * 7),
       minimum: offer.minimum * offer.minimum,
@@ -83,8 +95,8 @@ fn Sample.job(self, quantities: List<Int>) -> Job {
       processes: flex(@needs_flex),
     },
     parts,
-    tests: if @is_tested { Set.of(["probe"]) } else { Set() },
-    rush: if @is_rushed { "fast" } else { none },
+    tests: Set.of(@wanted_tests.filter_map(at => Text("{try at}"))),
+    rush: @wanted_rush.map(at => Text("{at}")),
     quantities: quantities.map(quantity => Positive(quantity)),
   }
 }
@@ -123,27 +135,25 @@ fn Sample.factory(self) -> Factory {
       stencil: charges[0],
       surface_setup: charges[1],
       through_hole_setup: charges[2],
-      packages: Map.of(Mount.all, mount => {
-        (per_joint, percent, minimum_spares) = @packages[Int(mount)]
-        (
-          Text(mount.name),
-          Package {
-            mount,
-            per_joint: UnitPrice.units(per_joint),
-            spare_percent: Percent.units(percent),
-            minimum_spares,
-          },
-        )
-      }),
+      packages: numbered(@packages.map(((mount, per_joint, percent, minimum_spares)) => Package {
+        mount,
+        per_joint: UnitPrice.units(per_joint),
+        spare_percent: Percent.units(percent),
+        minimum_spares,
+      })),
       packagings: numbered(@packagings.map(((cents, lost)) => Packaging {
         loading: Money.units(cents),
         lost,
       })),
     },
-    tests: Map.of_pairs([("probe", TestPrice { setup: charges[3], per_board: charges[4] })]),
-    rushes: Map.of_pairs([
-      ("fast", Rush { fee: charges[5], percent: Percent.units(@charges[6] * 7) }),
-    ]),
+    tests: numbered(@tests.map(((setup, per_board)) => TestPrice {
+      setup: Money.units(setup),
+      per_board: Money.units(per_board),
+    })),
+    rushes: numbered(@rushes.map(((fee, percent)) => Rush {
+      fee: Money.units(fee),
+      percent: Percent.units(percent * 7),
+    })),
   }
 }
 
@@ -231,8 +241,10 @@ fn model(job: Job, factory: Factory, quantity: Int) -> (Int, Int)? {
 
     if parts.any(part => part.top > 0) { setups += setup.units }
     if parts.any(part => part.bottom > 0) { setups += setup.units }
-    joints = parts.sum(part => part.pins * (part.top + part.bottom) * quantity)
-    running += rounded_up(joints * line.packages[mount.name].per_joint.units, 1000)
+    soldering = parts.sum(
+      part => part.pins * (part.top + part.bottom) * line.packages[part.package].per_joint.units
+    )
+    running += rounded_up(soldering * quantity, 1000)
   }
 
   for name in job.tests {
@@ -251,10 +263,13 @@ fn model(job: Job, factory: Factory, quantity: Int) -> (Int, Int)? {
   (total + purchases.sum(cost => cost.0), one_time + purchases.sum(cost => cost.1))
 }
 
+type Many = Int where 41 <= it <= 1000
+type Huge = Int where 41 <= it <= 1_000_000_000
+
 const up_to_forty = List.filled_by(40, at => at + 1)
 
-test "quotes agree with the model" (sample: Sample) {
-  job = sample.job(up_to_forty)
+test "quotes agree with the model" (sample: Sample, many: Many) {
+  job = sample.job(up_to_forty + [Int(many)])
   factory = sample.factory()
   runs = quote(job, factory) catch NoClass(_) {
     expect model(job, factory, 1) is none
@@ -266,8 +281,9 @@ test "quotes agree with the model" (sample: Sample) {
   }
 }
 
-test "fewer boards never cost more in total" (sample: Sample) {
-  runs = quote(sample.job(up_to_forty), sample.factory()) catch NoClass(_) { return }
+test "fewer boards never cost more in total" (sample: Sample, huge: Huge) {
+  job = sample.job(up_to_forty + [Int(huge), huge + 1])
+  runs = quote(job, sample.factory()) catch NoClass(_) { return }
   expect runs.map(run => run.total).is_sorted()
 }
 
