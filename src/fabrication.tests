@@ -55,6 +55,14 @@ test "dearer tooling pays off in a larger run, and a tie goes to the first class
   expect shop.cheapest(board, 64).class == "fine"      // 140.00 against 180.00
 }
 
+test "a tie within a class goes to its first price" {
+  (first, second) = each(("small", "large"), ("large", "small"))
+  var tied = copy shop
+  tied.classes["standard"].prices =
+    [first, second].map(panel => PanelPrice { layers: 2, panel, tooling: 20, per_panel: 10 })
+  expect tied.cheapest(board, 4).price.panel == first
+}
+
 fn refusal(impossible: Board) -> Text {
   _ = shop.cheapest(impossible, 5) catch e { return "{e}" }
   "accepted"

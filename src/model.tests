@@ -1,12 +1,13 @@
 // Compares whole quotes with a slow model of the pricing rules. It counts up where the library
 // divides, and it calls none of the library's functions.
 
-import ./assembly { AssemblyLine, Mount, Package, Part }
-import ./fabrication { Board, BoardShop, Class, Features, NoClass, PanelPrice }
+import ./assembly { AssemblyLine, Mount, Package, Part, Work }
+import ./bill { Charge, Item }
+import ./fabrication { Board, BoardShop, Class, Fabrication, Features, NoClass, PanelPrice }
 import ./numbers { Clearance, Length, Money, Percent, Positive, UnitPrice }
-import ./panels { Outline, Panel }
-import ./purchasing { Offer, Packaging }
-import ./quote { Factory, Job, Rush, TestPrice, quote }
+import ./panels { Layout, Outline, Panel }
+import ./purchasing { Need, Offer, Packaging, Purchase }
+import ./quote { Factory, Job, Plan, Rush, TestPrice, quote }
 
 // The numbers are small, so that ties, exact fits and refusals are all common.
 type Few = Int where 0 <= it <= 3
@@ -172,10 +173,22 @@ fn lay_down(board: Length, span: Length, panel: Panel) -> Int {
   count
 }
 
-// Every way to make the bare boards, as its cost in cents and the tooling's part of that.
-fn bare_board_costs(board: Board, shop: BoardShop, quantity: Int) -> List<(Int, Int)> {
-  var costs = List<(Int, Int)>()
-  for _, class in shop.classes {
+fn lay_out(across: Length, down: Length, panel: Panel, is_rotated: Bool) -> Layout {
+  columns = lay_down(across, panel.width, panel)
+  rows = lay_down(down, panel.height, panel)
+  Layout { columns, rows, is_rotated, boards: columns * rows }
+}
+
+fn fullest_layout(size: Outline, panel: Panel) -> Layout {
+  upright = lay_out(size.width, size.height, panel, is_rotated: false)
+  rotated = lay_out(size.height, size.width, panel, is_rotated: true)
+  if upright.boards >= rotated.boards { upright } else { rotated }
+}
+
+// Every way to make the bare boards, in the order that settles a tie.
+fn ways_to_make(board: Board, shop: BoardShop, quantity: Int) -> List<Fabrication> {
+  var ways = List<Fabrication>()
+  for name, class in shop.classes {
     if class.smallest.trace > board.smallest.trace
         or class.smallest.spacing > board.smallest.spacing
         or class.smallest.drill > board.smallest.drill
@@ -184,83 +197,122 @@ fn bare_board_costs(board: Board, shop: BoardShop, quantity: Int) -> List<(Int, 
     }
 
     for price in class.prices.filter(row => row.layers == board.layers) {
-      panel = shop.panels[price.panel]
-      for (across, down) in [
-        (board.size.width, board.size.height),
-        (board.size.height, board.size.width),
-      ] {
-        fitted = lay_down(across, panel.width, panel) * lay_down(down, panel.height, panel)
-        if fitted == 0 { continue }
-        costs.push(
-          (
-            price.tooling.units + rounded_up(quantity, fitted) * price.per_panel.units,
-            price.tooling.units,
-          )
-        )
-      }
+      layout = fullest_layout(board.size, shop.panels[price.panel])
+      if layout.boards == 0 { continue }
+      panels = rounded_up(quantity, layout.boards)
+      panels_cost = Money.units(panels * price.per_panel.units)
+      ways.push(Fabrication { class: name, price, layout, panels, panels_cost })
     }
   }
 
-  costs
+  ways
 }
 
-// The cheapest way to get a part, as its cost in cents and the loading's part of that.
-fn part_cost(part: Part, line: AssemblyLine, quantity: Int) -> (Int, Int) {
+fn cheapest_order(part: Part, line: AssemblyLine, quantity: Int) -> Purchase {
   package = line.packages[part.package]
   placed = (part.top + part.bottom) * quantity
   var spares: Int = package.minimum_spares
   while spares * 10_000 < placed * package.spare_percent.units { spares += 1 }
   loads = if package.mount == :surface { min(part.top, 1) + min(part.bottom, 1) } else { 0 }
-  costs = part.offers.map(offer => {
+  orders = part.offers.map(offer => {
     packaging = line.packagings[offer.packaging]
+    extra = spares + loads * packaging.lost
     var bought = 0
-    while bought < offer.minimum or bought < placed + spares + loads * packaging.lost {
-      bought += offer.multiple
-    }
+    while bought < offer.minimum or bought < placed + extra { bought += offer.multiple }
 
-    loading = loads * packaging.loading.units
-    (rounded_up(bought * offer.each.units, 1000) + loading, loading)
+    Purchase {
+      need: Need { placed, spares, loads },
+      offer,
+      spares: extra,
+      bought,
+      cost: cost_of(bought, offer.each),
+      loading: packaging.loading * loads,
+    }
   })
 
-  costs.min_by(cost => cost.0) else panic("a part has an offer")
+  orders.min_by(order => order.cost + order.loading) else panic("a part has an offer")
 }
 
-// Returns the total and the one-time costs in cents, or none if the board can't be made.
-fn model(job: Job, factory: Factory, quantity: Int) -> (Int, Int)? {
-  line = factory.assembly
-  bare = bare_board_costs(job.board, factory.fabrication, quantity)
-  (boards, tooling) = try bare.min_by(cost => cost.0)
-  var setups = tooling, running = boards - tooling
-  for mount in Mount.all {
-    parts = job.parts.values().filter(part => line.packages[part.package].mount == mount)
-    setup = if mount == :surface {
-      line.stencil + line.surface_setup
-    } else {
-      line.through_hole_setup
+fn count_work(job: Job, line: AssemblyLine, mount: Mount) -> Work {
+  parts = job.parts.values().filter(part => line.packages[part.package].mount == mount)
+  var work = Work { joints: 0, soldering: 0, sides: 0 }
+  if parts.any(part => part.top > 0) { work.sides += 1 }
+  if parts.any(part => part.bottom > 0) { work.sides += 1 }
+  for part in parts {
+    for _ in 0..part.top + part.bottom {
+      work.joints += part.pins
+      work.soldering += line.packages[part.package].per_joint * part.pins
     }
-
-    if parts.any(part => part.top > 0) { setups += setup.units }
-    if parts.any(part => part.bottom > 0) { setups += setup.units }
-    soldering = parts.sum(
-      part => part.pins * (part.top + part.bottom) * line.packages[part.package].per_joint.units
-    )
-    running += rounded_up(soldering * quantity, 1000)
   }
+
+  work
+}
+
+// Returns none if the board can't be made.
+fn model_plan(job: Job, factory: Factory, quantity: Positive) -> Plan? {
+  line = factory.assembly
+  ways = ways_to_make(job.board, factory.fabrication, quantity)
+  Plan {
+    quantity,
+    fabrication: try ways.min_by(way => way.price.tooling + way.panels_cost),
+    surface: count_work(job, line, :surface),
+    through_hole: count_work(job, line, :through_hole),
+    purchases: Map.of_pairs(
+      job.parts.map((name, part) => (name, cheapest_order(part, line, quantity)))
+    ),
+  }
+}
+
+// Returns the items of the one-time bill and of the per-board bill.
+fn model_items(plan: Plan, job: Job, factory: Factory) -> (List<Item>, List<Item>) {
+  line = factory.assembly
+  orders = plan.purchases.values()
+  loading = orders.sum(order => order.loading)
+  placed = orders.sum(order => cost_of(order.need.placed, order.offer.each))
+  needed = orders.sum(order => cost_of(order.need.placed + order.spares, order.offer.each))
+  bought = orders.sum(order => order.cost)
+  var one_time: List<Item> = [
+    item(:tooling, plan.fabrication.price.tooling),
+    item(:stencils, line.stencil * plan.surface.sides),
+    item(:surface_setup, line.surface_setup * plan.surface.sides),
+    item(:through_hole_setup, line.through_hole_setup * plan.through_hole.sides),
+    item(:loading, loading),
+  ]
+  var per_board: List<Item> = [
+    item(:panels, plan.fabrication.panels_cost),
+    item(:placed_parts, placed),
+    item(:spare_parts, needed - placed),
+    item(:leftover_parts, bought - needed),
+    item(:surface_soldering, cost_of(plan.quantity, plan.surface.soldering)),
+    item(:through_hole_soldering, cost_of(plan.quantity, plan.through_hole.soldering)),
+  ]
 
   for name in job.tests {
-    setups += factory.tests[name].setup.units
-    running += factory.tests[name].per_board.units * quantity
+    one_time.push(item(:test_setup(name), factory.tests[name].setup))
+    per_board.push(item(:test(name), factory.tests[name].per_board * plan.quantity))
   }
 
-  var total = setups + running, one_time = setups
   if job.rush is some(name) {
     rush = factory.rushes[name]
-    total += rush.fee.units + rounded_up((setups + running) * rush.percent.units, 10_000)
-    one_time += rush.fee.units + rounded_up(setups * rush.percent.units, 10_000)
+    setups = sum_of(one_time) - loading
+    work = setups + sum_of(per_board) - bought
+    one_time.push(item(:rush, rush.fee + surcharge(setups, rush)))
+    per_board.push(item(:rush, surcharge(work, rush) - surcharge(setups, rush)))
   }
 
-  purchases = job.parts.values().map(part => part_cost(part, line, quantity))
-  (total + purchases.sum(cost => cost.0), one_time + purchases.sum(cost => cost.1))
+  (one_time, per_board)
+}
+
+fn item(charge: Charge, amount: Money) -> Item { Item { charge, amount } }
+
+fn sum_of(items: [Item]) -> Money { items.sum(each => each.amount) }
+
+fn cost_of(count: Int, price: UnitPrice) -> Money {
+  Money.units(rounded_up(count * price.units, 1000))
+}
+
+fn surcharge(work: Money, rush: Rush) -> Money {
+  Money.units(rounded_up(work.units * rush.percent.units, 10_000))
 }
 
 type Many = Int where 41 <= it <= 1000
@@ -272,12 +324,21 @@ test "quotes agree with the model" (sample: Sample, many: Many) {
   job = sample.job(up_to_forty + [Int(many)])
   factory = sample.factory()
   runs = quote(job, factory) catch NoClass(_) {
-    expect model(job, factory, 1) is none
+    expect model_plan(job, factory, 1) is none
     return
   }
 
   for run in runs {
-    expect model(job, factory, run.quantity) == (run.total.units, run.one_time.total.units)
+    plan = model_plan(job, factory, run.quantity) else panic("this board can't be made")
+    expect run.fabrication == plan.fabrication
+    expect (run.surface, run.through_hole) == (plan.surface, plan.through_hole)
+    expect run.purchases == plan.purchases
+
+    (one_time, per_board) = model_items(plan, job, factory)
+    expect (run.one_time.items, run.one_time.total) == (one_time, sum_of(one_time))
+    expect (run.per_board.items, run.per_board.total) == (per_board, sum_of(per_board))
+    expect run.total == sum_of(one_time + per_board)
+    expect run.average.units == (2 * run.total.units + run.quantity) / (2 * run.quantity)
   }
 }
 
