@@ -40,14 +40,46 @@ test "a charge that comes to nothing is left out" with scenarios {
   expect outcome.stdout.contains("Board tooling") and not outcome.stdout.contains("Stencils")
 }
 
+// The cells of the report's row that has this title.
+fn cells(text: Str, title: Str) -> Text? {
+  row = try text.lines().first_where(line => line.trim().starts_with("{title}  "))
+  row.trim().trim_prefix(title).words().list().join(" ")
+}
+
+test "a charge is kept if it's only nothing at some quantities" {
+  // The resistors cost 0.0011 each, and 1,585 boards use all but four of a reel.
+  var job = json.decode_strict<Job>(job_bytes)
+  job.parts.retain((name, _) => name == "10 k resistor")
+  job.quantities = [1585, 5, 1585]
+  stdout = report(quote(job, json.decode_strict<Factory>(factory_bytes)))
+  expect cells(stdout, "Left over from minimum orders") == "0.00 10.93 0.00"
+}
+
+test "a layout that isn't rotated is shown as its columns and then its rows" with scenarios {
+  outcome = run_changed(`"width": 52, "height": 38.5`, `"width": 103, "height": 93`)
+  expect cells(outcome.stdout, "Columns x rows") == "2 x 3 2 x 3 4 x 6"
+}
+
 test "the quotes can be printed as JSON" with scenarios {
   outcome = run_changed("[5, 20, 250]", "[5]", "job factory --json")
   expect json.decode_strict<List<Quote>>(outcome.stdout).map(run => run.total) == [629.59]
 }
 
+test "the JSON has all of each quote, even a charge that comes to nothing" with scenarios {
+  var factory = json.decode_strict<Factory>(factory_bytes)
+  factory.assembly.stencil = 0
+  outcome = run_changed(`"stencil": 25`, `"stencil": 0`, "job factory --json")
+  expect json.decode_strict<List<Quote>>(outcome.stdout)
+    == quote(json.decode_strict<Job>(job_bytes), factory)
+  expect outcome.stdout.contains(`"stencils"`)
+}
+
 test "a job that the factory can't quote exits with 1" with scenarios {
   (from, to, message) = each(
     (`"rush": "five days"`, `"rush": "now"`, `the factory lists no rush called "now"`),
+    (`["flying probe"`, `["probe"`, `the factory lists no test called "probe"`),
+    (`"QFN": {`, `"qfn": {`, `the factory lists no package called "QFN"`),
+    (`"tray": {`, `"tray ": {`, `the factory lists no packaging called "tray"`),
     ("[5, 20, 250]", "[9223372036854775807]", "a count or an amount is too large to work out"),
     (
       `"width": 52`,
@@ -70,6 +102,8 @@ test "a mistake in a file exits with 2, and says where it is" with scenarios {
     ("[5, 20, 250]", "[]", `job: "quantities": needs at least one quantity`),
     ("[5, 20, 250]", "[0]", `job: "quantities[0]": must be at least 1`),
     ("Debug header", "Microcontroller", `job: "parts.*, line 35": appears twice`),
+    (`"optical inspection"]`, `"flying probe"]`, `job: "tests[1]": appears twice`),
+    (`"tray": {`, `"reel": {`, `factory: "assembly.packagings.*, line 46": appears twice`),
     (`6, "top": 1`, "6", `job: "parts.*, line 35": has to be placed on the top or the bottom`),
     (`"stencil": 25`, `"stencil": -25`, `factory: "assembly.stencil": must be at least 0`),
     (
@@ -84,5 +118,11 @@ test "a mistake in a file exits with 2, and says where it is" with scenarios {
 test "a missing file exits with 2" with scenarios {
   scenarios.run(main, autostart: false, () => {
     expect run_command("job factory") == refused(2, "job: no such file or folder")
+  })
+}
+
+test "a wrong option exits with 2" with scenarios {
+  scenarios.run(main, autostart: false, () => {
+    expect run_command("job factory --x") == refused(2, "unknown option --x (see --help)")
   })
 }

@@ -53,3 +53,11 @@ code=0
 "$PROGRAM" job.json missing.json 2> errors || code=$?
 test "$code" = 2
 grep -q 'missing.json: no such file or folder' errors
+
+# Output that can't be written exits with 3.
+if [ -c /dev/full ]; then
+  code=0
+  "$PROGRAM" bare.json factory.json > /dev/full 2> errors || code=$?
+  test "$code" = 3
+  grep -q 'output was lost' errors
+fi
