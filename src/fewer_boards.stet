@@ -54,12 +54,6 @@ proof fn part_costs_no_more(
   require is_best_buy(small, part, line, few), supplies(large, part, line, many), few <= many
   claim exact_outlay(small) <= exact_outlay(large)
 
-  prove small.need.placed <= large.need.placed
-
-  if line.packages.get(part.package) is some(package) {
-    percent_rises(package.spare_percent, small.need.placed, large.need.placed)
-  }
-
   // The larger run's order would do.
   prove supplies(
     Purchase {
@@ -86,15 +80,9 @@ proof fn parts_cost_no_more(
     few <= many
   claim small.values().sum(exact_outlay) <= large.values().sum(exact_outlay)
 
-  prove small.size == parts.size and large.size == parts.size
   prove every at in 0..parts.size {
     exact_outlay(small.values()[at]) <= exact_outlay(large.values()[at])
   } by {
-    name = parts.keys()[at]
-    prove small.keys()[at] == name and large.keys()[at] == name
-    prove small.get(name) == small.values()[at]
-    prove large.get(name) == large.values()[at]
-    prove parts.get(name) == parts.values()[at]
     part_costs_no_more(small.values()[at], few, large.values()[at], many, parts.values()[at], line)
   }
 }

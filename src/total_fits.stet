@@ -8,9 +8,10 @@ pub proof fn total_fits(plan: Plan, job: Job, factory: Factory) {
 
   work_is_bounded(plan, job, factory)
   sum_bounds(plan.purchases.values(), exact_outlay, 0, ordinary.max_part_cents)
-  if rush_of(job, factory) is some(rush) {
-    prove ordinary.rush(rush)
-    prove exact_percent(rush.percent, all_work(plan, job, factory)) <= 10 * ordinary.max_work_cents
+
+  // A rush of 1,000% at most adds ten times the work.
+  prove if rush_of(job, factory) is some(rush) {
+    exact_percent(rush.percent, all_work(plan, job, factory)) <= 10 * ordinary.max_work_cents
   }
 }
 
