@@ -18,10 +18,12 @@ SPEC.md is a brief, so these were decided here. The owner may want them otherwis
 2. The boards counted on a panel really fit, with their gaps and borders, in whole rows and columns.
    I pay for enough panels, and not one more.
 3. Enough of each part is bought for the run and its spares, in an order that the supplier accepts:
-   at least the minimum, and in whole packs.
-4. The itemized costs add up to the total, to the cent.
+   at least the minimum, and in whole packs. No other offer would be cheaper, and nothing is bought
+   that isn't on my parts list.
+4. Each cost is charged once, on its own line, and the lines add up to the total, to the cent.
 5. Ordering fewer boards never costs me more in total.
 6. A job that can't be made or priced is refused with the reason. Nothing is left out or guessed.
+   The reason is true, and no other job is refused.
 
 ## Other rules
 - A fraction of a cent is rounded up, once for each purchase, for each kind of soldering and for the

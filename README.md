@@ -57,25 +57,50 @@ panels, classes, processes, packages, packagings, tests and rushes are the facto
 | Rush | The job's `rush`, if any, adds a one-time `fee`, and a `percent` of everything but parts and loading. |
 
 ## What's proved, and what's tested
-These are proved of every quote that the library returns:
+The claims are on `quote`, and src/rules.stet spells out what they mean. These are proved of every
+quote that the library returns:
 - The class supports every feature of the board. No other class, panel or grid of boards that could
   make the run costs less in tooling plus panels.
 - The boards counted on a panel fit in whole rows and columns, with their gaps and borders. There
   are enough panels for the run, and not one more.
-- Every part is bought, in a number that covers the run and its spares and meets its offer's minimum
-  and multiple.
-- The items add up to the subtotals and the total, which is never less than the bare boards and all
-  the purchases cost.
+- Every part of the job is bought, and nothing else is. Each purchase covers the run and its spares
+  and meets its offer's minimum and multiple. No other such order, from any one of the part's
+  offers, costs less with its loading.
+- Every joint is counted, at its own package's price, and so is every side that needs a setup.
+- Each cost in the table above is charged once, for the right amount, on the right line of the right
+  bill. There are no other lines.
+- The items add up to the subtotals and the total, and the cost of each board is the nearest cent.
+- Fewer boards never cost more in total, whether the two quantities are asked for together or apart.
 
-It's also proved that the search for a class gives up with `NoClass` only if there's no way to make
-the board, and that the search for an offer finds the cheapest.
+These are proved of refusals:
+- `NoClass` means that no class can make the board, and its reason for each class is true.
+- `Unlisted` gives a name that the job uses and the factory doesn't list. A job that has such a name
+  is never quoted.
+- `quote` always ends, with quotes or one of its three refusals, and never panics. That leaves out
+  running out of memory.
+- Within the sizes below, a job is never refused as `TooLarge`, so it's always quoted if a class can
+  make the board and its names are all listed. They're in src/ordinary.stet. They aren't limits on
+  the input, only where this proof stops.
+
+| Of | At most |
+|-|-|
+| A job | 10,000 boards in a run, 1,000 different parts and 1,000 tests |
+| A part | 10,000 placements and 100,000 joints on a board |
+| An offer | a price of 100,000 each, and a minimum and a multiple of 1,000,000 |
+| A package or a packaging | 1,000 a joint, 100% spares, 10,000 minimum spares and 10,000 parts lost |
+| A panel | 10 meters each way |
+| A rush | 1,000% |
+| Any other price or fee | 10,000,000 |
 
 These are only tested:
-- The joint and setup counts, the test and rush charges, and which line each cost goes on. Totals
-  and one-time subtotals are compared with an independent model on generated jobs.
-- That fewer boards never cost more in total.
-- That a job is refused as `Unlisted` or `TooLarge` only when it should be.
-- Reading the files, the messages and the printed report.
+- That a job beyond those sizes is refused as `TooLarge` only if a number doesn't fit in 64 bits.
+- What's chosen when the cost is the same: the first class, price or offer, the fullest layout, an
+  unrotated board and the smallest order.
+- All of the command: reading the files, the wording of a refusal, the exit codes, and printing the
+  quotes as a report or as JSON.
 
-The ranges of numbers are checked as a file is read, and arithmetic is checked for overflow as it
-runs.
+Every choice and every line of a quote is also compared with an independent model, on generated
+jobs of up to 1,000 boards.
+
+The ranges of numbers are checked as a file is read, or as code builds a `Job` or a `Factory`, where
+a number that's out of range panics. Arithmetic is checked for overflow as it runs.
