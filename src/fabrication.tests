@@ -85,3 +85,9 @@ test "a refusal says what stops each class" {
     processes: ["flex"],
   }) == "no class can make this board: fine doesn't offer flex; standard needs larger holes"
 }
+
+test "a class whose large panel is for other layers isn't said to have none" {
+  long = Board { ..board, size: Outline { width: 150, height: 50 } }
+  expect shop.cheapest(long, 5).class == "fine"
+  expect not refusal(Board { ..long, layers: 4 }).contains("fine has no panel that's large enough;")
+}
