@@ -91,3 +91,58 @@ test "a class whose large panel is for other layers isn't said to have none" {
   expect shop.cheapest(long, 5).class == "fine"
   expect not refusal(Board { ..long, layers: 4 }).contains("fine has no panel that's large enough;")
 }
+
+// Whether the words of a reason are true of a class, as a customer would read them. The board has
+// to be square, and so do the shop's panels.
+fn is_true(words: Str, class: Class, wanted: Board) -> Bool {
+  if words.strip_prefix("doesn't offer ") is some(process) {
+    return wanted.processes.any(it => it == process)
+      and not class.processes.any(it => it == process)
+  }
+
+  // Words that don't mention layers are about all of the class's prices.
+  is_about_layers = words.ends_with(" for that many layers")
+  prices = class.prices.filter(price => not is_about_layers or price.layers == wanted.layers)
+  if words.starts_with("has no price") { return prices.is_empty() }
+  if words.starts_with("has no panel that's large enough") {
+    panels = prices.map(price => shop.panels[price.panel])
+    return panels.all(panel => panel.width - panel.border * 2 < wanted.size.width)
+  }
+
+  match words {
+    "needs wider traces" => wanted.smallest.trace < class.smallest.trace
+    "needs wider spacing" => wanted.smallest.spacing < class.smallest.spacing
+    "needs larger holes" => wanted.smallest.drill < class.smallest.drill
+    else => false
+  }
+}
+
+type Layers = Int where 1 <= it <= 3
+type Side = Int where 1 <= it <= 250
+
+test "a refusal's words are true" (rows: [(Layers, Bool)?; 3], layers: Layers, side: Side) {
+  class = Class {
+    smallest: board.smallest,
+    processes: ["via in pad"],
+    prices: rows.filter_map(row => row).map(((count, is_large)) => PanelPrice {
+      layers: count,
+      panel: if is_large { "large" } else { "small" },
+      tooling: 20,
+      per_panel: 10,
+    }),
+  }
+
+  length = Length.units(side * 10_000)
+  plain = Board { ..board, layers, size: Outline { width: length, height: length } }
+  for wanted in [
+    plain,
+    Board { ..plain, smallest: Features { ..board.smallest, trace: 0.1 } },
+    Board { ..plain, smallest: Features { ..board.smallest, spacing: 0.1 } },
+    Board { ..plain, smallest: Features { ..board.smallest, drill: 0.1 } },
+    Board { ..plain, processes: ["via in pad", "flex"] },
+  ] {
+    _ = BoardShop { ..shop, classes: Map.of_pairs([("it", class)]) }.cheapest(wanted, 5) catch e {
+      expect is_true("{e}".trim_prefix("no class can make this board: it "), class, wanted)
+    }
+  }
+}
