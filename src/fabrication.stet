@@ -54,7 +54,7 @@ fn Shortfall.describe(self) -> Text {
     :drill => "needs larger holes"
     :process(process) => "doesn't offer {process}"
     :layers => "has no price for that many layers"
-    :size => "has no panel that's large enough"
+    :size => "has no panel that's large enough and priced for that many layers"
   }
 }
 

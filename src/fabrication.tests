@@ -77,7 +77,8 @@ test "a refusal says what stops each class" {
   expect refusal(Board { ..board, smallest: Features { trace: 0.1, spacing: 0.09, drill: 0.3 } })
     == "no class can make this board: fine needs wider spacing; standard needs wider traces"
   expect refusal(Board { ..board, layers: 4, size: Outline { width: 150, height: 50 } })
-    == "no class can make this board: fine has no panel that's large enough; "
+    == "no class can make this board: "
+      + "fine has no panel that's large enough and priced for that many layers; "
       + "standard has no price for that many layers"
   expect refusal(Board {
     ..board,

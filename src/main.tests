@@ -84,7 +84,9 @@ test "a job that the factory can't quote exits with 1" with scenarios {
     (
       `"width": 52`,
       `"width": 600`,
-      "no class can make this board: economy needs wider traces; standard has no panel that's large enough; advanced has no panel that's large enough",
+      "no class can make this board: economy needs wider traces; "
+        + "standard has no panel that's large enough and priced for that many layers; "
+        + "advanced has no panel that's large enough and priced for that many layers",
     ),
   )
   expect run_changed(from, to) == refused(1, message)
