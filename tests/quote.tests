@@ -1,10 +1,10 @@
-import ./assembly { Package }
-import ./bill { Charge }
-import ./fabrication { Class, Features, PanelPrice }
-import ./lookup { Unlisted }
-import ./numbers { UnitPrice }
-import ./panels { Outline, Panel }
-import ./purchasing { Offer, Packaging }
+// These tests import the library as another project would, so they can use only what it can.
+
+import pcb_quote {
+  AssemblyLine, Bill, Board, BoardShop, Charge, Class, Factory, Features, Job, Money, NoClass,
+  Offer, Outline, Package, Packaging, Panel, PanelPrice, Part, Percent, Rush, TestPrice, TooLarge,
+  UnitPrice, Unlisted, quote,
+}
 
 const features = Features { trace: 0.15, spacing: 0.15, drill: 0.3 }
 
@@ -164,4 +164,10 @@ test "an unknown test or rush is refused" {
   }
 
   expect quote(Job { ..job, rush: "now" }, factory) fails Unlisted { kind: :rush, name: "now" }
+}
+
+test "a board that no class can make is refused, with each class's shortfall" {
+  expect quote(Job { ..job, board: Board { ..job.board, layers: 4 } }, factory) fails NoClass(
+    reason
+  ) and reason.shortfalls["standard"] == :layers
 }
