@@ -4,9 +4,9 @@ A Stet library, with a small command, that prices a run of assembled circuit boa
 boards onto panels, picks a manufacturing class, counts joints, spares and setups, adds tests and a
 rush, and itemizes the one-time and per-board costs at each quantity.
 
-    stet build
-    tmp/main examples/job.json examples/factory.json
-    tmp/main examples/job.json examples/factory.json --json
+    stet build src/pcb-quote/main.stet -o tmp/pcb-quote
+    tmp/pcb-quote examples/job.json examples/factory.json
+    tmp/pcb-quote examples/job.json examples/factory.json --json
 
 The first run prints [examples/quote.txt](examples/quote.txt). These lines from it show why five
 boards cost nearly as much as twenty:
@@ -22,18 +22,19 @@ The command exits with 1 if the factory can't quote the job, 2 for a wrong optio
 and 3 if output was lost.
 
 ## As a library
-The entry point is `quote` in src/quote.stet. Build its `Job` and `Factory` in code, or read them
-from JSON. It fails with `NoClass`, `Unlisted` or `TooLarge`, each of which prints its reason. This
-program goes in src/:
+Add it to your own project with `stet add DIR shop/pcb_quote`, where DIR is this folder and `shop`
+is any scope that you like. The entry point is `quote` in pcb_quote.stet, which also lists the
+types. Build its `Job` and `Factory` in code, or read them from JSON. It fails with `NoClass`,
+`Unlisted` or `TooLarge`, each of which prints its reason.
 
 ```stet
 import io
 import json
-import ./quote { Factory, Job, quote }
+import shop/pcb_quote { Factory, Job, quote }
 
 fn main() {
-  job = json.decode_strict<Job>(io.read("examples/job.json"))
-  factory = json.decode_strict<Factory>(io.read("examples/factory.json"))
+  job = json.decode_strict<Job>(io.read("job.json"))
+  factory = json.decode_strict<Factory>(io.read("factory.json"))
   for run in quote(job, factory) {
     Console.print("{run.quantity} boards: {run.total}, of which {run.one_time.total} is one-time")
   }

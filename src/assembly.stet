@@ -55,7 +55,7 @@ pub spec fn is_work(work: Work, parts: [Part], line: AssemblyLine, mount: Mount)
     and work.sides == if has_top and has_bottom { 2 } else if has_top or has_bottom { 1 } else { 0 }
 }
 
-pub fn AssemblyLine.work(self, parts: Map<Text, Part>, mount: Mount) -> Work {
+internal fn AssemblyLine.work(self, parts: Map<Text, Part>, mount: Mount) -> Work {
   claim if succeeds { is_work(result, parts.values(), self, mount) }
   claim if fails Unlisted(missing) {
     any _, part in parts { part_lacks(part, missing, self) }
@@ -179,7 +179,7 @@ fn AssemblyLine.buy_part(self, part: Part, quantity: Positive) -> Purchase {
 }
 
 // Returns a purchase for each part, by its name.
-pub fn AssemblyLine.buy_parts(
+internal fn AssemblyLine.buy_parts(
   self,
   parts: Map<Text, Part>,
   quantity: Positive,

@@ -37,20 +37,20 @@ pub type Bill { pub readonly items: List<Item> = [], pub readonly total: Money =
 
 pub Bill is Json
 
-pub fn Bill.new() -> Bill { Bill {} }
+internal fn Bill.new() -> Bill { Bill {} }
 
 // An item as a claim sees it: a charge, and its amount in cents.
 pub type Line = (Charge, Int)
 
-pub spec fn Bill.lines(self) -> [Line] { @items.map(item => (item.charge, item.amount.units)) }
+internal spec fn Bill.lines(self) -> [Line] { @items.map(item => (item.charge, item.amount.units)) }
 
-pub spec fn Bill.rushed_cents(self) -> Int {
+internal spec fn Bill.rushed_cents(self) -> Int {
   claim 0 <= result <= @total.units
 
   @items.sum(item => if item.charge.is_rushed() { item.amount.units } else { 0 })
 }
 
-pub fn Bill.add(edit self, charge: Charge, amount: Money) {
+internal fn Bill.add(edit self, charge: Charge, amount: Money) {
   claim if succeeds {
     @items == old @items + [Item { charge, amount }] and @total == old @total + amount
   }
@@ -66,7 +66,7 @@ pub fn Bill.add(edit self, charge: Charge, amount: Money) {
   @items.push(Item { charge, amount })
 }
 
-pub fn Bill.rushed_total(self) -> Money {
+internal fn Bill.rushed_total(self) -> Money {
   claim result.units == @rushed_cents()
 
   @items.filter(item => item.charge.is_rushed()).sum(item => item.amount)

@@ -215,7 +215,7 @@ fn Fabrication.cost(self) -> Money { add_money(@price.tooling, @panels_cost) }
 
 // Returns the way with the least cost of tooling plus panels, and of those, the first that's
 // listed.
-pub fn BoardShop.cheapest(self, board: Board, quantity: Positive) -> Fabrication {
+internal fn BoardShop.cheapest(self, board: Board, quantity: Positive) -> Fabrication {
   claim if succeeds { makes_run(result, self, board, quantity) }
   claim if succeeds {
     every other: Fabrication {

@@ -1,6 +1,6 @@
 // Puts each cost of a planned run on its line of the one-time or the per-board bill.
 
-part of quote
+part of pricing
 
 data Bills { one_time: Bill, per_board: Bill }
 

@@ -1,13 +1,14 @@
 // Compares whole quotes with a slow model of the pricing rules. It counts up where the library
 // divides, and it calls none of the library's functions.
 
+import ../pcb_quote { quote }
 import ./assembly { AssemblyLine, Mount, Package, Part, Work }
 import ./bill { Charge, Item }
 import ./fabrication { Board, BoardShop, Class, Fabrication, Features, NoClass, PanelPrice }
 import ./numbers { Clearance, Length, Money, Percent, Positive, UnitPrice }
 import ./panels { Layout, Outline, Panel }
+import ./pricing { Factory, Job, Plan, Rush, TestPrice }
 import ./purchasing { Need, Offer, Packaging, Purchase }
-import ./quote { Factory, Job, Plan, Rush, TestPrice, quote }
 
 // The numbers are small, so that ties, exact fits and refusals are all common.
 type Few = Int where 0 <= it <= 3

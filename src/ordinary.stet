@@ -6,7 +6,7 @@ import ./fabrication { BoardShop, PanelPrice, exact_cost }
 import ./numbers { Money }
 import ./panels { Panel }
 import ./purchasing { Need, Offer, Packaging, exact_outlay }
-import ./quote { Factory, Job, Plan, Rush }
+import ./pricing { Factory, Job, Plan, Rush }
 
 pub const max_quantity = 10_000
 pub const max_parts = 1000

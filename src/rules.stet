@@ -12,7 +12,7 @@ import ./lookup { Unlisted }
 import ./numbers { Money, Percent, Positive, exact_percent, exact_price, is_nearest_share }
 import ./ordinary
 import ./purchasing { Purchase, exact_outlay }
-import ./quote { Factory, Job, Plan, Quote, Rush }
+import ./pricing { Factory, Job, Plan, Quote, Rush }
 
 // What holds of every quote. Each cost is on its own line of the right bill, with no other lines.
 pub spec fn is_sound(run: Quote, job: Job, factory: Factory) -> Bool {

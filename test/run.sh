@@ -2,6 +2,10 @@
 # Runs the built program, $PROGRAM, on a far larger job than a real board has.
 set -eu
 
+work=$(mktemp -d)
+trap 'rm -rf "$work"' EXIT
+cd "$work"
+
 cat > factory.json <<'END'
 {
   "fabrication": {

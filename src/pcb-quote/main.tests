@@ -1,10 +1,10 @@
 // These tests run the real main on a simulated machine.
 import server/scenarios { CommandResult, run_command, write_file }
-import ./quote { Quote }
+import ../pricing { Quote }
 
-const job_bytes: [u8] = embed "../examples/job.json"
-const factory_bytes: [u8] = embed "../examples/factory.json"
-const report_bytes: [u8] = embed "../examples/quote.txt"
+const job_bytes: [u8] = embed "../../examples/job.json"
+const factory_bytes: [u8] = embed "../../examples/factory.json"
+const report_bytes: [u8] = embed "../../examples/quote.txt"
 
 // Quotes the example job with one piece of its text, or of the factory's, replaced.
 fn run_changed(from: Str, to: Str, arguments: Str = "job factory") -> CommandResult {

@@ -1,10 +1,10 @@
 // Lays out a job's quotes for people to read, side by side.
 
 import unicode
-import ./bill { Bill, Charge }
-import ./numbers { share }
-import ./panels { Layout }
-import ./quote { Quote }
+import ../bill { Bill, Charge }
+import ../numbers { share }
+import ../panels { Layout }
+import ../pricing { Quote }
 
 type Row = List<Text>
 

@@ -1,4 +1,4 @@
-// Prices a run of assembled circuit boards. `quote` is the library's entry point.
+// Prices one run of assembled circuit boards.
 
 part itemize
 
@@ -64,7 +64,7 @@ pub data Plan {
   purchases: Map<Text, Purchase>,
 }
 
-fn quote_run(job: Job, factory: Factory, quantity: Positive) -> Quote {
+pub fn quote_run(job: Job, factory: Factory, quantity: Positive) -> Quote {
   claim if succeeds {
     result.quantity == quantity and rules.is_sound(result, job, factory)
   }
@@ -103,57 +103,5 @@ fn quote_run(job: Job, factory: Factory, quantity: Positive) -> Quote {
     per_board,
     total,
     average: share(total, quantity),
-  }
-}
-
-// Returns a quote for each of the job's quantities, in their order.
-pub fn quote(job: Job, factory: Factory) -> List<Quote> fails NoClass | Unlisted | TooLarge {
-  claim never panics
-  claim terminates
-  claim if succeeds { result.size == job.quantities.size }
-  claim if succeeds {
-    every at, run in result {
-      run.quantity == job.quantities[at] and rules.is_sound(run, job, factory)
-    }
-  }
-
-  claim if succeeds { rules.is_all_listed(job, factory) }
-  claim if fails Unlisted(missing) { rules.is_missing(missing, job, factory) }
-  claim if fails NoClass(refusal) {
-    not can_make(factory.fabrication, job.board)
-      and explains(refusal, factory.fabrication, job.board)
-  }
-
-  // A good job is always quoted, as long as its numbers are ordinary ones.
-  claim if ordinary.job(job) and ordinary.factory(factory) { never fails TooLarge }
-  claim if ordinary.job(job)
-      and ordinary.factory(factory)
-      and can_make(factory.fabrication, job.board)
-      and rules.is_all_listed(job, factory) {
-    succeeds
-  }
-
-  job.quantities.map(quantity => quote_run(job, factory, quantity))
-}
-
-// Fewer boards never cost more in total, whether or not the two quantities are asked for together.
-pub proof fn fewer_boards_never_cost_more(job: Job, factory: Factory, quantities: Quantities) {
-  spec reorder = Job { ..job, quantities }
-  claim if quote(job, factory) returns runs and quote(reorder, factory) returns others {
-    every few in runs {
-      every many in others {
-        if few.quantity <= many.quantity { few.total <= many.total }
-      }
-    }
-  }
-
-  prove every few: Quote, many: Quote {
-    if rules.is_sound(few, job, factory)
-        and rules.is_sound(many, reorder, factory)
-        and few.quantity <= many.quantity {
-      few.total <= many.total
-    }
-  } by {
-    rules.fewer_cost_no_more(few, many, job, factory)
   }
 }

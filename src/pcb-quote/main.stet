@@ -4,8 +4,8 @@
 import cli
 import io
 import json { Json }
+import pcb_quote { Factory, Job, quote }
 import system
-import ./quote { Factory, Job, quote }
 import ./report { report }
 
 // Prices a small run of assembled circuit boards.

@@ -1,0 +1,118 @@
+// Prices a run of assembled circuit boards. This is all that another project can import, and
+// `quote` is its entry point.
+
+pub module
+
+import ./src/assembly
+import ./src/bill
+import ./src/fabrication { can_make, explains }
+import ./src/lookup
+import ./src/numbers
+import ./src/ordinary
+import ./src/panels
+import ./src/pricing { quote_run }
+import ./src/purchasing
+import ./src/rules
+
+// A job.
+pub type Job = pricing.Job
+pub type Board = fabrication.Board
+pub type Outline = panels.Outline
+pub type Features = fabrication.Features
+pub type Part = assembly.Part
+pub type Offers = purchasing.Offers
+pub type Offer = purchasing.Offer
+pub type Quantities = pricing.Quantities
+
+// A factory's price tables.
+pub type Factory = pricing.Factory
+pub type BoardShop = fabrication.BoardShop
+pub type Panel = panels.Panel
+pub type Class = fabrication.Class
+pub type PanelPrice = fabrication.PanelPrice
+pub type AssemblyLine = assembly.AssemblyLine
+pub type Package = assembly.Package
+pub type Mount = assembly.Mount
+pub type Packaging = purchasing.Packaging
+pub type TestPrice = pricing.TestPrice
+pub type Rush = pricing.Rush
+
+// A quote.
+pub type Quote = pricing.Quote
+pub type Fabrication = fabrication.Fabrication
+pub type Layout = panels.Layout
+pub type Work = assembly.Work
+pub type Purchase = purchasing.Purchase
+pub type Need = purchasing.Need
+pub type Bill = bill.Bill
+pub type Item = bill.Item
+pub type Charge = bill.Charge
+
+// The refusals.
+pub type NoClass = fabrication.NoClass
+pub type Shortfall = fabrication.Shortfall
+pub type Unlisted = lookup.Unlisted
+pub type Kind = lookup.Kind
+pub type TooLarge = numbers.TooLarge
+
+// The kinds of number.
+pub type Count = numbers.Count
+pub type Positive = numbers.Positive
+pub type Millimeters = numbers.Millimeters
+pub type Length = numbers.Length
+pub type Clearance = numbers.Clearance
+pub type Money = numbers.Money
+pub type UnitPrice = numbers.UnitPrice
+pub type Percent = numbers.Percent
+
+// Returns a quote for each of the job's quantities, in their order.
+pub fn quote(job: Job, factory: Factory) -> List<Quote> fails NoClass | Unlisted | TooLarge {
+  claim never panics
+  claim terminates
+  claim if succeeds { result.size == job.quantities.size }
+  claim if succeeds {
+    every at, run in result {
+      run.quantity == job.quantities[at] and rules.is_sound(run, job, factory)
+    }
+  }
+
+  claim if succeeds { rules.is_all_listed(job, factory) }
+  claim if fails Unlisted(missing) { rules.is_missing(missing, job, factory) }
+  claim if fails NoClass(refusal) {
+    not can_make(factory.fabrication, job.board)
+      and explains(refusal, factory.fabrication, job.board)
+  }
+
+  // A good job is always quoted, as long as its numbers are ordinary ones.
+  claim if ordinary.job(job) and ordinary.factory(factory) { never fails TooLarge }
+  claim if ordinary.job(job)
+      and ordinary.factory(factory)
+      and can_make(factory.fabrication, job.board)
+      and rules.is_all_listed(job, factory) {
+    succeeds
+  }
+
+  job.quantities.map(quantity => quote_run(job, factory, quantity))
+}
+
+// Fewer boards never cost more in total, whether or not the two quantities are asked for together.
+pub proof fn fewer_boards_never_cost_more(job: Job, factory: Factory, quantities: Quantities) {
+  spec reorder = Job { ..job, quantities }
+  claim if quote(job, factory) returns runs and quote(reorder, factory) returns others {
+    every few in runs {
+      every many in others {
+        if few.quantity <= many.quantity { few.total <= many.total }
+      }
+    }
+  }
+
+  prove every few: Quote, many: Quote {
+    if rules.is_sound(few, job, factory)
+        and rules.is_sound(many, reorder, factory)
+        and few.quantity <= many.quantity {
+      few.total <= many.total
+    }
+  } by {
+    rules.fewer_cost_no_more(few, many, job, factory)
+  }
+}
