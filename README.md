@@ -19,7 +19,7 @@ boards cost nearly as much as twenty:
       of which one-time                         90.75          22.69             2.34
 
 The command exits with 1 if the factory can't quote the job, 2 for a wrong option or a bad file,
-and 3 if output was lost.
+and 3 if the quotes couldn't be written.
 
 ## As a library
 Add it to your own project with `stet add DIR shop/pcb_quote`, where DIR is this folder and `shop`
@@ -60,8 +60,8 @@ panels, classes, processes, packages, packagings, tests and rushes are the facto
 ## What's proved, and what's tested
 The claims are on `quote`, and src/rules.stet spells out what they mean. These are proved of every
 quote that the library returns:
-- The class supports every feature of the board. No other class, panel or grid of boards that could
-  make the run costs less in tooling plus panels.
+- The class supports every feature of the board. No other way to make the whole run, with one class,
+  one size of panel and one grid of boards, costs less in tooling plus panels.
 - The boards counted on a panel fit in whole rows and columns, with their gaps and borders. There
   are enough panels for the run, and not one more.
 - Every part of the job is bought, and nothing else is. Each purchase covers the run and its spares
@@ -74,7 +74,8 @@ quote that the library returns:
 - Fewer boards never cost more in total, whether the two quantities are asked for together or apart.
 
 These are proved of refusals:
-- `NoClass` means that no class can make the board, and its reason for each class is true.
+- `NoClass` means that no class can make the board, and the `Shortfall` that it gives for each class
+  is true.
 - `Unlisted` gives a name that the job uses and the factory doesn't list. A job that has such a name
   is never quoted.
 - `quote` always ends, with quotes or one of its three refusals, and never panics. That leaves out
@@ -97,8 +98,9 @@ These are only tested:
 - That a job beyond those sizes is refused as `TooLarge` only if a number doesn't fit in 64 bits.
 - What's chosen when the cost is the same: the first class, price or offer, the fullest layout, an
   unrotated board and the smallest order.
-- All of the command: reading the files, the wording of a refusal, the exit codes, and printing the
-  quotes as a report or as JSON.
+- The words in which a refusal is printed.
+- All of the command: reading the files, the exit codes, and printing the quotes as a report or as
+  JSON.
 
 Every choice and every line of a quote is also compared with an independent model, on generated
 jobs of up to 1,000 boards.

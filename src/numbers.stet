@@ -4,7 +4,7 @@
 pub type Count = Int where it >= 0
 pub type Positive = Int where it >= 1
 
-// Four places are enough for a width that was given in tenths of a mil: 3.5 mil is 0.0889 mm.
+// Four places are exact for a width that was given in half mils: 3.5 mil is 0.0889 mm.
 pub type Millimeters = Decimal(4)
 pub type Clearance = Millimeters where it >= 0
 pub type Length = Millimeters where it > 0

@@ -1,5 +1,5 @@
 // The command that drives the library. It exits with 1 if the factory can't quote the job, with 2
-// for a wrong option or a file that can't be read, and with 3 if output was lost.
+// for a wrong option or a file that can't be read, and with 3 if the quotes couldn't be written.
 
 import cli
 import io
