@@ -1,31 +1,11 @@
 # Notes
 
 ## Open questions
-SPEC.md is a brief, so these were decided here. The owner may want them otherwise.
-
-- **What is the "cheapest" class?** One class can have cheaper tooling and dearer panels than
-  another. So cheapest means the least tooling plus panels for the quantity being quoted, and the
-  class and the panel can differ from one quantity to the next.
-- **What is "component packaging"?** It's taken in both senses. A part's *package* (0402, QFN) sets
-  its price per joint and its spares. An offer's *packaging* (cut tape, reel) sets what it costs to
-  load into the machine, and how many parts that loses.
-- **Are whole panels, spares and minimum orders one-time or per-board costs?** They change with the
-  quantity, though in steps, so they're listed as per-board costs, each on a line of its own.
-- **What does a rush surcharge apply to?** To the factory's work, but not to parts or loading them.
-- **May a run mix offers, or sizes of panel?** It doesn't, which can cost more. For 260 of the
-  example's boards, the microcontrollers cost 920.25 as cut tape, with loading. A tray topped up
-  from cut tape would cost 758.50.
-- **Should two prices for the same class, layers and panel be refused?** Both are accepted and the
-  cheaper wins, so that one can be a volume price. But an old price that's left in the table by
-  mistake then lowers the quote with no warning.
-- **Are two parts with the same package and offers one component?** They're taken as different, so
-  each pays its own minimum order, spares and loading. Listing the example's resistors as R1 to R6
-  buys six reels, and adds 70.00.
-- **Should a length with more than four places be rounded?** It's refused, so 5.9 mil (0.14986 mm)
-  has to be rounded by hand. Rounding it here could let a class pass that's just too coarse.
+None.
 
 ## Rules that must always hold
 1. The chosen class can make every feature of my board, and no class that can would be cheaper.
+   A class that's too coarse for my board, by however little, is never chosen.
 2. The boards counted on a panel really fit, with their gaps and borders, in whole rows and columns.
    I pay for enough panels, and not one more.
 3. Enough of each part is bought for the run and its spares, in an order that the supplier accepts:
@@ -35,13 +15,29 @@ SPEC.md is a brief, so these were decided here. The owner may want them otherwis
 5. Ordering fewer boards never costs me more in total.
 6. A job that can't be made or priced is refused with the reason. Nothing is left out or guessed.
    The reason is true, and no other job is refused.
+7. No quote comes from a table in which a class has two prices for the same layers and panel.
+8. The entry that a bad file's message names really has that mistake.
 
 ## Other rules
+- The cheapest class is chosen for each quantity, so the class and the panel can differ from one
+  quantity to the next.
+- "Component packaging" has two senses. A part's *package* (0402, QFN) sets its price per joint and
+  its spares. An offer's *packaging* (cut tape, reel) sets what it costs to load into the machine,
+  and how many parts that loses.
+- Whole panels, spares and minimum orders are per-board costs, each on a line of its own.
 - A fraction of a cent is rounded up, once for each purchase, for each kind of soldering and for the
   rush. The cost of each board is rounded to the nearest cent.
 - In a tie, the class, price or offer that's listed first wins, and a board isn't rotated.
 - A class makes only the exact layer counts that it prices. A 3-layer board isn't quoted as 4.
 - A run uses one class and one size of panel, and each part comes from one offer.
+- Two parts are never merged, even if they have the same package and offers.
+- A class's second price for the same layers and panel is refused, even if the two rows are the same
+  or the job would use neither. The message gives the class, the layer count and the panel.
+- The smallest trace, spacing and drill have up to six places, and other lengths four. A length with
+  more is refused, and never rounded.
+- A mistake inside a part, panel, class, package, packaging, test or rush is reported on one line,
+  with the file, the entry's whole name as the file spells it, the field and the reason. A price on
+  an unlisted panel gives the class and the panel. Of several mistakes, one is reported.
 - Only the boards that were asked for are assembled, even if the last panel has room for more.
 - Through-hole parts are put in by hand, so their packaging adds no loading charge and loses none.
 - A job with no parts is quoted as bare boards.
