@@ -43,8 +43,10 @@ fn main() {
 
 ## The job and the price tables
 [examples/](examples) has one of each, with made-up prices. Lengths are in millimeters, to four
-places. Prices are in any one currency, to two places, or five for a part or a joint. The names of
-panels, classes, processes, packages, packagings, tests and rushes are the factory's to choose.
+places. The `smallest` trace, spacing and drill may have six, which holds any hundredth of a mil:
+5.9 mil is 0.14986. Prices are in any one currency, to two places, or five for a part or a joint.
+The names of panels, classes, processes, packages, packagings, tests and rushes are the factory's to
+choose.
 
 | Cost | How it's worked out |
 |-|-|

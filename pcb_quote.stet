@@ -61,6 +61,7 @@ pub type Positive = numbers.Positive
 pub type Millimeters = numbers.Millimeters
 pub type Length = numbers.Length
 pub type Clearance = numbers.Clearance
+pub type FeatureSize = numbers.FeatureSize
 pub type Money = numbers.Money
 pub type UnitPrice = numbers.UnitPrice
 pub type Percent = numbers.Percent

@@ -1,11 +1,11 @@
 // Chooses the manufacturing class and the panel that make the bare boards for the least money.
 
-import ./numbers { Length, Money, Positive, TooLarge, add_money, times }
+import ./numbers { FeatureSize, Money, Positive, TooLarge, add_money, times }
 import ./ordinary
 import ./panels { Layout, Outline, Panel, best_layout, grid_fits, one_fits }
 
 // The smallest features that a board has, or that a class can make.
-pub data Features { trace: Length, spacing: Length, drill: Length }
+pub data Features { trace: FeatureSize, spacing: FeatureSize, drill: FeatureSize }
 
 pub data Board {
   size: Outline,

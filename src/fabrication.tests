@@ -1,3 +1,5 @@
+import ./numbers { Length }
+
 // Four of these fit on the small panel, and sixteen on the large one.
 const board = Board {
   size: Outline { width: 50, height: 50 },
@@ -43,6 +45,9 @@ test "one feature is enough to need a finer class" {
     Board { ..board, smallest: Features { ..board.smallest, trace: 0.1499 } },
     Board { ..board, smallest: Features { ..board.smallest, spacing: 0.1499 } },
     Board { ..board, smallest: Features { ..board.smallest, drill: 0.2999 } },
+    Board { ..board, smallest: Features { ..board.smallest, trace: 0.149999 } },
+    Board { ..board, smallest: Features { ..board.smallest, spacing: 0.149999 } },
+    Board { ..board, smallest: Features { ..board.smallest, drill: 0.299999 } },
     Board { ..board, processes: ["via in pad"] },
     Board { ..board, layers: 4 },
   )

@@ -5,7 +5,7 @@ import ../pcb_quote { quote }
 import ./assembly { AssemblyLine, Mount, Package, Part, Work }
 import ./bill { Charge, Item }
 import ./fabrication { Board, BoardShop, Class, Fabrication, Features, NoClass, PanelPrice }
-import ./numbers { Clearance, Length, Money, Percent, Positive, UnitPrice }
+import ./numbers { Clearance, FeatureSize, Length, Money, Percent, Positive, UnitPrice }
 import ./panels { Layout, Outline, Panel }
 import ./pricing { Factory, Job, Plan, Rush, TestPrice }
 import ./purchasing { Need, Offer, Packaging, Purchase }
@@ -58,9 +58,9 @@ data Sample {
 
 fn features(trace: Int, spacing: Int, drill: Int) -> Features {
   Features {
-    trace: Length.units(trace),
-    spacing: Length.units(spacing),
-    drill: Length.units(drill),
+    trace: FeatureSize.units(trace),
+    spacing: FeatureSize.units(spacing),
+    drill: FeatureSize.units(drill),
   }
 }
 

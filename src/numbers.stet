@@ -4,10 +4,13 @@
 pub type Count = Int where it >= 0
 pub type Positive = Int where it >= 1
 
-// Four places are exact for a width that was given in half mils: 3.5 mil is 0.0889 mm.
 pub type Millimeters = Decimal(4)
 pub type Clearance = Millimeters where it >= 0
 pub type Length = Millimeters where it > 0
+
+// A trace, a spacing or a drill, in millimeters. Design rules come in mils, and six places hold any
+// hundredth of one exactly: 0.01 mil is 0.000254 mm.
+pub type FeatureSize = Decimal(6) where it > 0
 
 // Every price is in the same currency, which the library doesn't name.
 pub type Money = Decimal(2) where it >= 0

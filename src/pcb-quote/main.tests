@@ -8,10 +8,14 @@ const report_bytes: [u8] = embed "../../examples/quote.txt"
 
 // Quotes the example job with one piece of its text, or of the factory's, replaced.
 fn run_changed(from: Str, to: Str, arguments: Str = "job factory") -> CommandResult {
+  run_files(job_bytes.replace(from, to), factory_bytes.replace(from, to), arguments)
+}
+
+fn run_files(job: [u8], factory: [u8], arguments: Str = "job factory") -> CommandResult {
   var outcome = CommandResult {}
   scenarios.run(main, autostart: false, () => {
-    write_file("job", job_bytes.replace(from, to))
-    write_file("factory", factory_bytes.replace(from, to))
+    write_file("job", job)
+    write_file("factory", factory)
     outcome = run_command(arguments)
   })
 
@@ -74,6 +78,22 @@ test "the JSON has all of each quote, even a charge that comes to nothing" with 
   expect outcome.stdout.contains(`"stencils"`)
 }
 
+test "a trace of 5.9 mil is compared exactly" with scenarios {
+  (trace, classes, totals) = each(
+    ("0.14986", "economy economy economy", "569.79 658.09 2,678.40"),
+    ("0.149859", "standard standard advanced", "629.59 717.89 2,891.15"),
+  )
+  outcome = run_files(
+    job_bytes.replace(
+      `"trace": 0.127, "spacing": 0.127, "drill": 0.25`,
+      `"trace": ` + trace + `, "spacing": 0.1524, "drill": 0.3`,
+    ),
+    factory_bytes.replace(`"trace": 0.1524`, `"trace": 0.14986`),
+  )
+  expect cells(outcome.stdout, "Class") == classes
+  expect cells(outcome.stdout, "Total") == totals
+}
+
 test "a job that the factory can't quote exits with 1" with scenarios {
   (from, to, message) = each(
     (`"rush": "five days"`, `"rush": "now"`, `the factory lists no rush called "now"`),
@@ -99,6 +119,11 @@ test "a mistake in a file exits with 2, and says where it is" with scenarios {
       `"width": 52`,
       `"width": 52.00001`,
       `job: "board.size.width": must have at most 4 digits after the point`,
+    ),
+    (
+      `"trace": 0.127`,
+      `"trace": 0.1498601`,
+      `job: "board.smallest.trace": must have at most 6 digits after the point`,
     ),
     (`"rush"`, `"rsh"`, `job: line 37: rsh isn't allowed here. Did you mean rush?`),
     ("[5, 20, 250]", "[]", `job: "quantities": needs at least one quantity`),
