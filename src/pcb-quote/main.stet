@@ -6,6 +6,7 @@ import io
 import json { Json }
 import pcb_quote { Factory, Job, quote }
 import system
+import ./mistakes
 import ./report { report }
 
 // Prices a small run of assembled circuit boards.
@@ -22,7 +23,9 @@ data BadFile { message: Text }
 // An unknown field is refused, since a misspelled one would otherwise take its default unseen.
 fn load<T: Json + Owned>(file: cli.File) -> T {
   contents = io.read(file.path()) catch e { fail BadFile { message: "{e.unquoted()}" } }
-  json.decode_strict<T>(contents) catch e { fail BadFile { message: "{file}: {e}" } }
+  json.decode_strict<T>(contents) catch e {
+    fail BadFile { message: "{file}: {mistakes.describe(e, contents)}" }
+  }
 }
 
 fn stop(exit_code: u8, message: Str) -> u8 {

@@ -128,10 +128,14 @@ test "a mistake in a file exits with 2, and says where it is" with scenarios {
     (`"rush"`, `"rsh"`, `job: line 37: rsh isn't allowed here. Did you mean rush?`),
     ("[5, 20, 250]", "[]", `job: "quantities": needs at least one quantity`),
     ("[5, 20, 250]", "[0]", `job: "quantities[0]": must be at least 1`),
-    ("Debug header", "Microcontroller", `job: "parts.*, line 35": appears twice`),
+    ("Debug header", "Microcontroller", `job: part "Microcontroller": line 31: appears twice`),
     (`"optical inspection"]`, `"flying probe"]`, `job: "tests[1]": appears twice`),
-    (`"tray": {`, `"reel": {`, `factory: "assembly.packagings.*, line 46": appears twice`),
-    (`6, "top": 1`, "6", `job: "parts.*, line 35": has to be placed on the top or the bottom`),
+    (`"tray": {`, `"reel": {`, `factory: packaging "reel": line 46: appears twice`),
+    (
+      `6, "top": 1`,
+      "6",
+      `job: part "Debug header": line 31: has to be placed on the top or the bottom`,
+    ),
     (`"stencil": 25`, `"stencil": -25`, `factory: "assembly.stencil": must be at least 0`),
     (
       `"full": {`,
@@ -140,6 +144,65 @@ test "a mistake in a file exits with 2, and says where it is" with scenarios {
     ),
   )
   expect run_changed(from, to) == refused(2, message)
+}
+
+test "a mistake inside an entry gives the entry's name" with scenarios {
+  (from, to, message) = each(
+    (
+      `"pins": 2, "top": 6`,
+      `"pins": 0, "top": 6`,
+      `job: part "10 k resistor", field "pins": line 28: must be at least 1`,
+    ),
+    (
+      "0.0019",
+      "-1",
+      `job: part "100 nF capacitor", field "offers[1].each": line 24: must be at least 0`,
+    ),
+    (
+      `"pins": 6`,
+      `"pns": 6`,
+      `job: part "Debug header", field "pns": line 32: pns isn't allowed here. Did you mean pins?`,
+    ),
+    (
+      `"per_joint": 0.008`,
+      `"per_joint": -1`,
+      `factory: package "QFN", field "per_joint": line 38: must be at least 0`,
+    ),
+    (`"fee": 90, `, "", `factory: rush "two days", field "fee": line 57: is needed`),
+    (
+      `"trace": 0.0889`,
+      `"trace": 0.0889001`,
+      `factory: class "advanced", field "smallest.trace": line 23: `
+        + "must have at most 6 digits after the point",
+    ),
+    (
+      `"border": 15`,
+      `"border": 15.00001`,
+      `factory: panel "full", field "border": line 5: must have at most 4 digits after the point`,
+    ),
+    (
+      `"lost": 10`,
+      `"lost": "ten"`,
+      `factory: packaging "reel", field "lost": line 45: must be a whole number`,
+    ),
+    (
+      `{ "setup": 35, "per_board": 1.5 }`,
+      "35",
+      `factory: test "x-ray": line 53: must be an object`,
+    ),
+  )
+  expect run_changed(from, to) == refused(2, message)
+}
+
+test "a name in a message can't break its line or reach the terminal" with scenarios {
+  job = job_bytes.replace("Debug header", `a\nb\u001b` + "\u{202E}")
+  expect run_files(job.replace(`"pins": 6`, `"pins": 0`), factory_bytes)
+    == refused(2, `job: part "a\nb\u001b\xe2\x80\xae", field "pins": line 32: must be at least 1`)
+}
+
+test "a file that isn't JSON blames no entry" with scenarios {
+  expect run_changed(`"Humidity sensor": {`, `"Humidity sensor": {{`)
+    == refused(2, "job: must be JSON, but has a syntax error at line 16, column 25")
 }
 
 test "a missing file exits with 2" with scenarios {

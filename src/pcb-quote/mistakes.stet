@@ -1,0 +1,66 @@
+// Words a mistake in a job's or a factory's file. The json module's own message has a * in place of
+// an entry's name, so the entry is found here, from the offset of the value that was refused.
+
+import json
+import ./spans { Span, trail_to }
+
+// What a table's entries are called, by the table's path in either file.
+table entry_kind(path: Str) -> Str? {
+  "parts"               => "part"
+  "fabrication.panels"  => "panel"
+  "fabrication.classes" => "class"
+  "assembly.packages"   => "package"
+  "assembly.packagings" => "packaging"
+  "tests"               => "test"
+  "rushes"              => "rush"
+  else                  => none
+}
+
+// A field that's missing has no offset of its own, so the offset is then its object's.
+data Mistake { offset: Size, reason: Text, missing_field: Text? = none }
+
+// `error` has to come from decoding `source`.
+pub fn describe(error: json.Error, source: [u8]) -> Text {
+  mistake = mistake_of(error) else return "{error}"
+  mistake.in_entry(source) else "{error}"
+}
+
+// Returns none if the file isn't JSON. After a stray quote or brace, there's no telling which entry
+// an offset is in.
+fn mistake_of(error: json.Error) -> Mistake? {
+  if error.cause is :not_json | :too_large | :too_deep { return none }
+  missing_field = if error.cause == :missing { error.path.split('.').last() } else { none }
+  Mistake { offset: try error.offset, reason: "{error.reason}", missing_field }
+}
+
+// Returns none if the mistake isn't inside an entry.
+fn Mistake.in_entry(self, source: [u8]) -> Text? {
+  trail = trail_to(source, @offset)
+  for depth, span in trail {
+    kind = entry_kind(trail[..depth].filter_map(outer => outer.name()).join(".")) else continue
+    :name(name) = span.step else return none
+    field = field_path(trail[depth + 1..], @missing_field)
+    place = if field.is_empty() { "" } else { ", field \"{field}\"" }
+    return "{kind} \"{name}\"{place}: {@reason_with_line(source)}"
+  }
+
+  none
+}
+
+fn field_path(trail: [Span], missing_field: Text?) -> Text {
+  var path = ""
+  for span in trail {
+    match span.step {
+      :name(name) => path.add(".{name}")
+      :index(at) => path.add("[{at}]")
+    }
+  }
+
+  if missing_field is some(name) { path.add(".{name}") }
+  path.trim_prefix(".")
+}
+
+fn Mistake.reason_with_line(self, source: [u8]) -> Text {
+  if @reason.starts_with("line ") { return @reason }  // An unknown field's reason has its own.
+  "line {source[..@offset].count(byte => byte == '\n') + 1}: {@reason}"
+}
