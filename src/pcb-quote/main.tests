@@ -140,7 +140,8 @@ test "a mistake in a file exits with 2, and says where it is" with scenarios {
     (
       `"full": {`,
       `"whole": {`,
-      `factory: "fabrication": has a price for a panel that isn't in its list of panels`,
+      `factory: class "advanced", field "prices[0].panel": line 26: `
+        + `"full" isn't in the list of panels`,
     ),
   )
   expect run_changed(from, to) == refused(2, message)
@@ -192,6 +193,25 @@ test "a mistake inside an entry gives the entry's name" with scenarios {
     ),
   )
   expect run_changed(from, to) == refused(2, message)
+}
+
+test "a price on a misspelled panel gives its class and the panel" with scenarios {
+  expect run_changed(`"quarter", "tooling": 90`, `"quater", "tooling": 90`) == refused(
+    2,
+    `factory: class "standard", field "prices[1].panel": line 19: `
+      + `"quater" isn't in the list of panels`,
+  )
+}
+
+test "a panel that's spelled with an escape isn't blamed for another price" with scenarios {
+  factory = factory_bytes
+    .replace(`"quarter", "tooling": 25`, `"qu\u0061rter", "tooling": 25`)
+    .replace(`"full", "tooling": 320`, `"fu\u0031l", "tooling": 320`)
+  expect run_files(job_bytes, factory) == refused(
+    2,
+    `factory: class "advanced", field "prices[1].panel": line 27: `
+      + `"fu\u0031l" isn't in the list of panels`,
+  )
 }
 
 test "a name in a message can't break its line or reach the terminal" with scenarios {

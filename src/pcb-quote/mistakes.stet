@@ -2,7 +2,7 @@
 // an entry's name, so the entry is found here, from the offset of the value that was refused.
 
 import json
-import ./spans { Span, trail_to }
+import ./spans { Span, members, trail_to }
 
 // What a table's entries are called, by the table's path in either file.
 table entry_kind(path: Str) -> Str? {
@@ -22,7 +22,8 @@ data Mistake { offset: Size, reason: Text, missing_field: Text? = none }
 // `error` has to come from decoding `source`.
 pub fn describe(error: json.Error, source: [u8]) -> Text {
   mistake = mistake_of(error) else return "{error}"
-  mistake.in_entry(source) else "{error}"
+  exact = if error.cause == :invalid { broken_price(source, mistake.offset) } else { none }
+  (exact else mistake).in_entry(source) else "{error}"
 }
 
 // Returns none if the file isn't JSON. After a stray quote or brace, there's no telling which entry
@@ -31,6 +32,32 @@ fn mistake_of(error: json.Error) -> Mistake? {
   if error.cause is :not_json | :too_large | :too_deep { return none }
   missing_field = if error.cause == :missing { error.path.split('.').last() } else { none }
   Mistake { offset: try error.offset, reason: "{error.reason}", missing_field }
+}
+
+// A rule about prices refuses a whole table, in fixed words. If the value at `offset` is such a
+// table, this finds a price that breaks the rule.
+fn broken_price(source: [u8], offset: Size) -> Mistake? {
+  trail = trail_to(source, offset)
+  match trail.map(span => span.name() else "") {
+    ["fabrication"] => unlisted_panel(trail[0], source)
+    else => none
+  }
+}
+
+fn unlisted_panel(shop: Span, source: [u8]) -> Mistake? {
+  panels = members(source, (try shop.get("panels", source)).start)
+  listed = Set.of(panels.filter_map(panel => panel.name()))
+  for class in members(source, (try shop.get("classes", source)).start) {
+    for price in members(source, (try class.get("prices", source)).start) {
+      panel = try price.get("panel", source)
+      written = source[panel.start..panel.end].utf8_lossy()
+      if not listed.has(try json.unquote(written)) {
+        return Mistake { offset: panel.start, reason: "{written} isn't in the list of panels" }
+      }
+    }
+  }
+
+  none
 }
 
 // Returns none if the mistake isn't inside an entry.

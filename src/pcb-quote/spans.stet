@@ -52,6 +52,11 @@ pub fn members(source: [u8], start: Size) -> List<Span> {
   spans
 }
 
+// Returns the member of an object that has this name.
+pub fn Span.get(self, name: Str, source: [u8]) -> Span? {
+  members(source, @start).first_where(member => member.name() == name)
+}
+
 // Returns the member's name with its escapes decoded, or none for an item of a list.
 pub fn Span.name(self) -> Text? {
   :name(written) = @step else return none
