@@ -19,7 +19,10 @@ boards cost nearly as much as twenty:
       of which one-time                         90.75          22.69             2.34
 
 The command exits with 1 if the factory can't quote the job, 2 for a wrong option or a bad file,
-and 3 if the quotes couldn't be written.
+and 3 if the quotes couldn't be written. A mistake inside a part, panel, class, package, packaging,
+test or rush is reported with that entry's name, as the file spells it:
+
+    pcb-quote: job.json: part "10 k resistor", field "pins": line 28: must be at least 1
 
 ## As a library
 Add it to your own project with `stet add DIR shop/pcb_quote`, where DIR is this folder and `shop`
@@ -58,6 +61,12 @@ choose.
 | Parts | Of a part's `offers`, the least price plus loading wins. An order is at least the offer's `minimum`, and a whole `multiple`. Both default to 1. A price break is another offer with a higher minimum. |
 | Tests | Each of the job's `tests`, if any, has a `setup` and a price `per_board`. |
 | Rush | The job's `rush`, if any, adds a one-time `fee`, and a `percent` of everything but parts and loading. |
+
+A class may have only one price for each layer count and panel, and a second is refused. Different
+classes may price the same layers and panel, so list a volume price as a class of its own.
+
+List a component once, with its `top` and `bottom` counts, and not once for each place on the board.
+Two parts are never merged, so each pays for its own minimum order, spares and loading.
 
 ## What's proved, and what's tested
 The claims are on `quote`, and src/rules.stet spells out what they mean. These are proved of every

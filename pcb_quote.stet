@@ -29,6 +29,7 @@ pub type Factory = pricing.Factory
 pub type BoardShop = fabrication.BoardShop
 pub type Panel = panels.Panel
 pub type Class = fabrication.Class
+pub type Prices = fabrication.Prices
 pub type PanelPrice = fabrication.PanelPrice
 pub type AssemblyLine = assembly.AssemblyLine
 pub type Package = assembly.Package

@@ -1,5 +1,6 @@
 // Chooses the manufacturing class and the panel that make the bare boards for the least money.
 
+import json { Json }
 import ./numbers { FeatureSize, Money, Positive, TooLarge, add_money, times }
 import ./ordinary
 import ./panels { Layout, Outline, Panel, best_layout, grid_fits, one_fits }
@@ -14,10 +15,27 @@ pub data Board {
   processes: List<Text> = [],  // Special work that it needs, such as "via in pad".
 }
 
-pub data Class { smallest: Features, processes: List<Text> = [], prices: List<PanelPrice> }
+pub data Class { smallest: Features, processes: List<Text> = [], prices: Prices }
+
+// With two prices for the same thing, nobody could tell which one the factory will honor.
+pub type Prices = List<PanelPrice>
+  where find_second_price(it) is none, "has two prices for the same layers and panel"
 
 // A row of a class's price table. A class makes only the layer counts and panels that it lists.
 pub data PanelPrice { layers: Positive, panel: Text, tooling: Money, per_panel: Money }
+
+pub PanelPrice is Json
+
+// Returns the position of the first price that has the same layers and panel as an earlier one.
+pub fn find_second_price(prices: [PanelPrice]) -> Size? {
+  var priced = Set<(Int, Text)>()
+  for at, price in prices {
+    if priced.has((price.layers, price.panel)) { return at }
+    priced.add((price.layers, price.panel))
+  }
+
+  none
+}
 
 // The factory's panels and classes, by name.
 pub data BoardShop { panels: Map<Text, Panel>, classes: Map<Text, Class> }

@@ -130,7 +130,7 @@ test "a refusal's words are true" (rows: [(Layers, Bool)?; 3], layers: Layers, s
   class = Class {
     smallest: board.smallest,
     processes: ["via in pad"],
-    prices: rows.filter_map(row => row).map(((count, is_large)) => PanelPrice {
+    prices: Set.of(rows.filter_map(row => row)).map(((count, is_large)) => PanelPrice {
       layers: count,
       panel: if is_large { "large" } else { "small" },
       tooling: 20,

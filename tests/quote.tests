@@ -1,9 +1,11 @@
 // These tests import the library as another project would, so they can use only what it can.
 
+import sim
+import tasks
 import pcb_quote {
   AssemblyLine, Bill, Board, BoardShop, Charge, Class, Factory, Features, Job, Money, NoClass,
-  Offer, Outline, Package, Packaging, Panel, PanelPrice, Part, Percent, Rush, TestPrice, TooLarge,
-  UnitPrice, Unlisted, quote,
+  Offer, Outline, Package, Packaging, Panel, PanelPrice, Part, Percent, Positive, Rush, TestPrice,
+  TooLarge, UnitPrice, Unlisted, quote,
 }
 
 const features = Features { trace: 0.15, spacing: 0.15, drill: 0.3 }
@@ -170,4 +172,30 @@ test "a board that no class can make is refused, with each class's shortfall" {
   expect quote(Job { ..job, board: Board { ..job.board, layers: 4 } }, factory) fails NoClass(
     reason
   ) and reason.shortfalls["standard"] == :layers
+}
+
+test "a factory that's built in code can't hold two prices for the same layers and panel" {
+  sim.allow_panics(1)
+  way = each(0..3)
+  layers: Positive = each(2, 6)
+  is_built = tasks.isolated(() => {
+    var changed = copy factory
+    edit class = changed.fabrication.classes["standard"]
+    first = class.prices[0]
+    second = PanelPrice { ..first, layers, per_panel: 5 }
+    match way {
+      0 => class = Class { smallest: features, prices: [first, second] }
+      1 => class.prices.push(second)
+      else => {
+        class.prices.push(PanelPrice { ..second, layers: 4 })
+        class.prices[1].layers = layers
+      }
+    }
+
+    true
+  }) catch _ {
+    false
+  }
+
+  expect is_built == (layers != 2)
 }

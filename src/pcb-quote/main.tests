@@ -214,6 +214,42 @@ test "a panel that's spelled with an escape isn't blamed for another price" with
   )
 }
 
+test "a second price for the same layers and panel is refused" with scenarios {
+  (after, price, message) = each(
+    (
+      `"per_panel": 65 }`,
+      `{"layers": 4, "panel": "quarter", "tooling": 60, "per_panel": 50}`,
+      `class "standard", field "prices[2]": line 19: `
+        + `is a second price for 4 layers on the panel "quarter"`,
+    ),
+    // This one repeats a row exactly, in a class that the board can't use.
+    (
+      `"per_panel": 48 }`,
+      `{ "layers": 2, "panel": "quarter", "tooling": 25, "per_panel": 22 }`,
+      `class "economy", field "prices[2]": line 12: `
+        + `is a second price for 2 layers on the panel "quarter"`,
+    ),
+    (
+      `"per_panel": 285 }`,
+      `{"layers": 6, "panel": "f\u0075ll", "tooling": 1, "per_panel": 1}`,
+      `class "advanced", field "prices[2]": line 27: `
+        + `is a second price for 6 layers on the panel "f\u0075ll"`,
+    ),
+  )
+  expect run_changed(after, "{after}, {price}") == refused(2, "factory: {message}")
+}
+
+test "a volume price is a class of its own" with scenarios {
+  volume = `"volume": { "smallest": { "trace": 0.127, "spacing": 0.127, "drill": 0.25 }, `
+    + `"prices": [{ "layers": 4, "panel": "quarter", "tooling": 150, "per_panel": 20 }, `
+    + `{ "layers": 4, "panel": "full", "tooling": 200, "per_panel": 45 }] }`
+  last_class_end = "285 }\n        ]\n      }"
+  outcome = run_changed(last_class_end, "{last_class_end}, {volume}")
+  expect cells(outcome.stdout, "Class") == "standard standard volume"
+  expect cells(outcome.stdout, "Panel") == "quarter quarter full"
+  expect cells(outcome.stdout, "Total") == "629.59 717.89 2,448.40"
+}
+
 test "a name in a message can't break its line or reach the terminal" with scenarios {
   job = job_bytes.replace("Debug header", `a\nb\u001b` + "\u{202E}")
   expect run_files(job.replace(`"pins": 6`, `"pins": 0`), factory_bytes)

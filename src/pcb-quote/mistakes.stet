@@ -2,6 +2,7 @@
 // an entry's name, so the entry is found here, from the offset of the value that was refused.
 
 import json
+import ../fabrication { PanelPrice, find_second_price }
 import ./spans { Span, members, trail_to }
 
 // What a table's entries are called, by the table's path in either file.
@@ -40,8 +41,18 @@ fn broken_price(source: [u8], offset: Size) -> Mistake? {
   trail = trail_to(source, offset)
   match trail.map(span => span.name() else "") {
     ["fabrication"] => unlisted_panel(trail[0], source)
+    ["fabrication", "classes", _, "prices"] => second_price(trail[3], source)
     else => none
   }
+}
+
+fn second_price(list: Span, source: [u8]) -> Mistake? {
+  prices = try json.try_decode<List<PanelPrice>>(list.written(source))
+  at = try find_second_price(prices)
+  row = members(source, list.start)[at]
+  layers = prices[at].layers.with_noun("layer", "layers")
+  panel = (try row.get("panel", source)).written(source)
+  Mistake { offset: row.start, reason: "is a second price for {layers} on the panel {panel}" }
 }
 
 fn unlisted_panel(shop: Span, source: [u8]) -> Mistake? {
@@ -50,7 +61,7 @@ fn unlisted_panel(shop: Span, source: [u8]) -> Mistake? {
   for class in members(source, (try shop.get("classes", source)).start) {
     for price in members(source, (try class.get("prices", source)).start) {
       panel = try price.get("panel", source)
-      written = source[panel.start..panel.end].utf8_lossy()
+      written = panel.written(source)
       if not listed.has(try json.unquote(written)) {
         return Mistake { offset: panel.start, reason: "{written} isn't in the list of panels" }
       }

@@ -57,6 +57,8 @@ pub fn Span.get(self, name: Str, source: [u8]) -> Span? {
   members(source, @start).first_where(member => member.name() == name)
 }
 
+pub fn Span.written(self, source: [u8]) -> Text { source[@start..@end].utf8_lossy() }
+
 // Returns the member's name with its escapes decoded, or none for an item of a list.
 pub fn Span.name(self) -> Text? {
   :name(written) = @step else return none
