@@ -105,16 +105,20 @@ These are proved of refusals:
 | A rush | 1,000% |
 | Any other price or fee | 10,000,000 |
 
+No `Factory` can hold a class with two prices for the same layers and panel. That's checked whenever
+a class is read, built or changed, and the check is proved to refuse all such classes and no others.
+
 These are only tested:
 - That a job beyond those sizes is refused as `TooLarge` only if a number doesn't fit in 64 bits.
 - What's chosen when the cost is the same: the first class, price or offer, the fullest layout, an
   unrotated board and the smallest order.
 - The words in which a refusal is printed.
-- All of the command: reading the files, the exit codes, and printing the quotes as a report or as
-  JSON.
+- All of the command: reading the files, naming the entry that has a mistake, the exit codes, and
+  printing the quotes as a report or as JSON.
 
 Every choice and every line of a quote is also compared with an independent model, on generated
 jobs of up to 1,000 boards.
 
 The ranges of numbers are checked as a file is read, or as code builds a `Job` or a `Factory`, where
-a number that's out of range panics. Arithmetic is checked for overflow as it runs.
+a number that's out of range panics, as does a second price. Arithmetic is checked for overflow as
+it runs.

@@ -5,7 +5,7 @@ pub module
 
 import ./src/assembly
 import ./src/bill
-import ./src/fabrication { can_make, explains }
+import ./src/fabrication { can_make, explains, has_no_second_price }
 import ./src/lookup
 import ./src/numbers
 import ./src/ordinary
@@ -95,6 +95,12 @@ pub fn quote(job: Job, factory: Factory) -> List<Quote> fails NoClass | Unlisted
   }
 
   job.quantities.map(quantity => quote_run(job, factory, quantity))
+}
+
+// No quote can come from a class with two prices for the same layers and panel, since no Factory
+// can hold one.
+pub proof fn no_class_has_a_second_price(factory: Factory) {
+  claim every _, class in factory.fabrication.classes { has_no_second_price(class.prices) }
 }
 
 // Fewer boards never cost more in total, whether or not the two quantities are asked for together.

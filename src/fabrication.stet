@@ -26,10 +26,28 @@ pub data PanelPrice { layers: Positive, panel: Text, tooling: Money, per_panel: 
 
 pub PanelPrice is Json
 
+// Whether the price at a position has the same layers and panel as an earlier one.
+pub spec fn is_second_price(prices: [PanelPrice], at: Int) -> Bool {
+  0 <= at < prices.size and any earlier in 0..at {
+    prices[earlier].layers == prices[at].layers and prices[earlier].panel == prices[at].panel
+  }
+}
+
+pub spec fn has_no_second_price(prices: [PanelPrice]) -> Bool {
+  every at in 0..prices.size { not is_second_price(prices, at) }
+}
+
 // Returns the position of the first price that has the same layers and panel as an earlier one.
 pub fn find_second_price(prices: [PanelPrice]) -> Size? {
+  claim if result is some(at) { is_second_price(prices, at) } else { has_no_second_price(prices) }
+
   var priced = Set<(Int, Text)>()
   for at, price in prices {
+    invariant every layers: Int, panel: Text {
+      priced.has((layers, panel))
+        == prices[..at].any(earlier => earlier.layers == layers and earlier.panel == panel)
+    }
+
     if priced.has((price.layers, price.panel)) { return at }
     priced.add((price.layers, price.panel))
   }
