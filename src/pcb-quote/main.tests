@@ -261,6 +261,18 @@ test "a file that isn't JSON blames no entry" with scenarios {
     == refused(2, "job: must be JSON, but has a syntax error at line 16, column 25")
 }
 
+test "a syntax error after half of a surrogate pair blames no entry" with scenarios {
+  expect run_changed(`"height": 304.8`, `"height\ud800: 304.8`)
+    == refused(2, `factory: "*": has half of a surrogate pair`)
+}
+
+test "a byte-order mark, or a later mistake of any kind, doesn't hide the name" with scenarios {
+  later = each(`"\ud800"`, `1, "rush": 2`, "[".repeat(20_000) + "]".repeat(20_000))
+  job = job_bytes.replace(`"pins": 6`, `"pins": 0`).replace(`"five days"`, later)
+  expect run_files(concat(["\u{FEFF}", job]), factory_bytes)
+    == refused(2, `job: part "Debug header", field "pins": line 32: must be at least 1`)
+}
+
 test "a missing file exits with 2" with scenarios {
   scenarios.run(main, autostart: false, () => {
     expect run_command("job factory") == refused(2, "job: no such file or folder")

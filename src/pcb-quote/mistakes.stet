@@ -22,15 +22,16 @@ data Mistake { offset: Size, reason: Text, missing_field: Text? = none }
 
 // `error` has to come from decoding `source`.
 pub fn describe(error: json.Error, source: [u8]) -> Text {
-  mistake = mistake_of(error) else return "{error}"
+  mistake = mistake_of(error, source) else return "{error}"
   exact = if error.cause == :invalid { broken_price(source, mistake.offset) } else { none }
   (exact else mistake).in_entry(source) else "{error}"
 }
 
 // Returns none if the file isn't JSON. After a stray quote or brace, there's no telling which entry
-// an offset is in.
-fn mistake_of(error: json.Error) -> Mistake? {
-  if error.cause is :not_json | :too_large | :too_deep { return none }
+// an offset is in. The error's cause can't settle that, since half of a surrogate pair is reported
+// ahead of a later syntax error.
+fn mistake_of(error: json.Error, source: [u8]) -> Mistake? {
+  if json.find_read_error<json.RawJson>(source) is not none { return none }
   missing_field = if error.cause == :missing { error.path.split('.').last() } else { none }
   Mistake { offset: try error.offset, reason: "{error.reason}", missing_field }
 }
