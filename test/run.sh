@@ -58,6 +58,33 @@ code=0
 test "$code" = 2
 grep -q 'missing.json: no such file or folder' errors
 
+# A mistake in the last of the parts gives that part's name.
+sed '/"R50000"/s/"pins": 2/"pins": 0/' job.json > bad.json
+code=0
+"$PROGRAM" bad.json factory.json 2> errors || code=$?
+test "$code" = 2
+grep -Fq 'bad.json: part "R50000", field "pins": line 50003: must be at least 1' errors
+
+# A class can have 200,000 prices, and a second one among them is found.
+with_prices() {
+  awk -v last="$1" '/"prices"/ {
+    print "\"prices\": ["
+    row = "{\"layers\": %d, \"panel\": \"only\", \"tooling\": 20, \"per_panel\": 10}%s\n"
+    for (i = 1; i < 200000; i++) printf row, i, ","
+    printf row, last, "]"
+    next
+  } { print }' factory.json > long.json
+}
+
+with_prices 200000
+"$PROGRAM" bare.json long.json | diff - report
+
+with_prices 7
+code=0
+"$PROGRAM" bare.json long.json 2> errors || code=$?
+test "$code" = 2
+grep -q 'class "only", field "prices.199999.".* second price for 7 layers on the panel "only"' errors
+
 # Output that can't be written exits with 3.
 if [ -c /dev/full ]; then
   code=0
