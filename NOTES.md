@@ -34,10 +34,13 @@ None.
 - A class's second price for the same layers and panel is refused, even if the two rows are the same
   or the job would use neither. The message gives the class, the layer count and the panel.
 - The smallest trace, spacing and drill have up to six places, and other lengths four. A length with
-  more is refused, and never rounded.
+  more is refused, and never rounded. So is a trace, spacing or drill of over about 9.2 trillion mm,
+  which doesn't fit in 64 bits at six places.
 - A mistake inside a part, panel, class, package, packaging, test or rush is reported on one line,
   with the file, the entry's whole name as the file spells it, the field and the reason. A price on
   an unlisted panel gives the class and the panel. Of several mistakes, one is reported.
+- A file that isn't JSON blames no entry, since a stray quote or brace could put the blame on the
+  wrong one.
 - Only the boards that were asked for are assembled, even if the last panel has room for more.
 - Through-hole parts are put in by hand, so their packaging adds no loading charge and loses none.
 - A job with no parts is quoted as bare boards.
