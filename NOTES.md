@@ -4,19 +4,23 @@
 None.
 
 ## Rules that must always hold
-1. The chosen class can make every feature of my board, and no class that can would be cheaper.
-   A class that's too coarse for my board, by however little, is never chosen.
+1. The chosen class can make every feature of my board, and no class that can would be cheaper,
+   counting the tooling that I have. A class that's too coarse for my board, by however little, is
+   never chosen, even if I have its tooling.
 2. The boards counted on a panel really fit, with their gaps and borders, in whole rows and columns.
    I pay for enough panels, and not one more.
-3. Enough of each part is bought for the run and its spares, in an order that the supplier accepts:
-   at least the minimum, and in whole packs. No other offer would be cheaper, and nothing is bought
-   that isn't on my parts list.
+3. My parts and those bought are enough for the run and its spares. An order is one that the supplier
+   accepts: at least the minimum, and in whole packs. No other lot, offer or top-up would be
+   cheaper, and nothing is bought that isn't on my parts list.
 4. Each cost is charged once, on its own line, and the lines add up to the total, to the cent.
 5. Ordering fewer boards never costs me more in total.
 6. A job that can't be made or priced is refused with the reason. Nothing is left out or guessed.
    The reason is true, and no other job is refused.
 7. No quote comes from a table in which a class has two prices for the same layers and panel.
 8. The entry that a bad file's message names really has that mistake.
+9. For each part, what I had plus what's bought equals what's placed, plus spares and lost parts,
+   plus what's in `after`. No lot gives more than it holds.
+10. Having more never raises a total.
 
 ## Other rules
 - The cheapest class is chosen for each quantity, so the class and the panel can differ from one
@@ -27,9 +31,20 @@ None.
 - Whole panels, spares and minimum orders are per-board costs, each on a line of its own.
 - A fraction of a cent is rounded up, once for each purchase, for each kind of soldering and for the
   rush. The cost of each board is rounded to the nearest cent.
-- In a tie, the class, price or offer that's listed first wins, and a board isn't rotated.
+- In a tie, the class or price that's listed first wins, even over one whose tooling I have, and a
+  board isn't rotated.
+- In a tie between ways to take a part, a lot alone beats an offer alone, which beats a top-up. Then
+  the lot that's listed first wins, and then the offer.
 - A class makes only the exact layer counts that it prices. A 3-layer board isn't quoted as 4.
-- A run uses one class and one size of panel, and each part comes from one offer.
+- A run uses one class and one size of panel. Each part comes from one lot, from one offer, or from
+  the whole of one lot and one offer. Two lots are never combined.
+- A stencil counts as reused only if its side has surface parts. Tooling and stencils that a run
+  doesn't use stay in `after`, ahead of the run's own.
+- A lot of 0 is allowed. Leftovers in its packaging take its place in the order of lots, as they do
+  for a lot that a top-up has emptied. The parts in `after` are in the order of the parts list.
+- Tooling for a listed class and a listed panel is accepted even if that class has no price on that
+  panel. It's never used.
+- An unlisted class, panel or packaging in `have` is refused ahead of any other reason for exit 1.
 - Two parts are never merged, even if they have the same package and offers.
 - A class's second price for the same layers and panel is refused, even if the two rows are the same
   or the job would use neither. The message gives the class, the layer count and the panel.
@@ -38,7 +53,8 @@ None.
   which doesn't fit in 64 bits at six places.
 - A mistake inside a part, panel, class, package, packaging, test or rush is reported on one line,
   with the file, the entry's whole name as the file spells it, the field and the reason. A price on
-  an unlisted panel gives the class and the panel. Of several mistakes, one is reported.
+  an unlisted panel gives the class and the panel. A part in `have` is named in the same way. Of
+  several mistakes, one is reported.
 - A file that isn't JSON blames no entry, since a stray quote or brace could put the blame on the
   wrong one.
 - Only the boards that were asked for are assembled, even if the last panel has room for more.
@@ -49,5 +65,5 @@ None.
   parts, tests, panels, classes, packages, packagings or rushes. An offer in packaging that the
   factory doesn't list is refused too, even if the part has other offers.
 - If one quantity can't be quoted, none is. A count or an amount that doesn't fit in 64 bits is
-  refused, even in a class or an offer that wouldn't have been chosen.
+  refused, even in a class, a lot or an offer that wouldn't have been chosen.
 - The report leaves out a charge that's zero at every quantity, but the JSON keeps it.
