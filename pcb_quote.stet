@@ -13,6 +13,7 @@ import ./src/panels
 import ./src/pricing { quote_run }
 import ./src/purchasing
 import ./src/rules
+import ./src/stock
 
 // A job.
 pub type Job = pricing.Job
@@ -23,6 +24,8 @@ pub type Part = assembly.Part
 pub type Offers = purchasing.Offers
 pub type Offer = purchasing.Offer
 pub type Quantities = pricing.Quantities
+pub type Stock = stock.Stock
+pub type Tooling = stock.Tooling
 
 // A factory's price tables.
 pub type Factory = pricing.Factory

@@ -4,6 +4,7 @@ import json { Json }
 import ./numbers { FeatureSize, Money, Positive, TooLarge, add_money, times }
 import ./ordinary
 import ./panels { Layout, Outline, Panel, best_layout, grid_fits, one_fits }
+import ./stock { Tooling }
 
 // The smallest features that a board has, or that a class can make.
 pub data Features { trace: FeatureSize, spacing: FeatureSize, drill: FeatureSize }
@@ -65,6 +66,7 @@ pub data BoardShop { panels: Map<Text, Panel>, classes: Map<Text, Class> }
 pub data Fabrication {
   class: Text,
   price: PanelPrice,
+  is_tooling_reused: Bool,  // If so, the price's tooling isn't charged.
   layout: Layout,
   panels: Positive,
   panels_cost: Money,
@@ -153,8 +155,15 @@ fn Class.shortfall(self, board: Board) -> Shortfall {
     else if @prices.any(price => price.layers == board.layers) { :size } else { :layers }
 }
 
-pub spec fn exact_cost(plan: Fabrication) -> Int {
-  plan.price.tooling.units + plan.panels_cost.units
+pub spec fn exact_tooling(plan: Fabrication) -> Int {
+  if plan.is_tooling_reused { 0 } else { plan.price.tooling.units }
+}
+
+pub spec fn exact_cost(plan: Fabrication) -> Int { exact_tooling(plan) + plan.panels_cost.units }
+
+// Whether a plan reuses tooling just if the customer has it, for that class and that panel.
+spec fn counts_tooling(plan: Fabrication, owned: Set<Tooling>) -> Bool {
+  plan.is_tooling_reused == owned.has(Tooling { class: plan.class, panel: plan.price.panel })
 }
 
 // Whether a plan has just enough panels for the run, and pays for each.
@@ -169,17 +178,30 @@ pub spec fn holds_run(plan: Fabrication, shop: BoardShop, board: Board, quantity
 }
 
 // Whether it also uses a class that supports the board, at one of that class's own prices.
-pub spec fn makes_run(plan: Fabrication, shop: BoardShop, board: Board, quantity: Int) -> Bool {
+pub spec fn makes_run(
+  plan: Fabrication,
+  shop: BoardShop,
+  board: Board,
+  owned: Set<Tooling>,
+  quantity: Int,
+) -> Bool {
   shop.classes.get(plan.class) is some(class)
     and supports(class, board)
     and class.prices.has(plan.price)
+    and counts_tooling(plan, owned)
     and holds_run(plan, shop, board, quantity)
 }
 
 // Whether it also costs no more than any other class, panel and grid of boards that makes the run.
-pub spec fn is_cheapest(plan: Fabrication, shop: BoardShop, board: Board, quantity: Int) -> Bool {
-  makes_run(plan, shop, board, quantity) and every other: Fabrication {
-    if makes_run(other, shop, board, quantity) { exact_cost(plan) <= exact_cost(other) }
+pub spec fn is_cheapest(
+  plan: Fabrication,
+  shop: BoardShop,
+  board: Board,
+  owned: Set<Tooling>,
+  quantity: Int,
+) -> Bool {
+  makes_run(plan, shop, board, owned, quantity) and every other: Fabrication {
+    if makes_run(other, shop, board, owned, quantity) { exact_cost(plan) <= exact_cost(other) }
   }
 }
 
@@ -193,16 +215,23 @@ fn BoardShop.plan_at(
   class: Str,
   price: PanelPrice,
   board: Board,
+  owned: Set<Tooling>,
   quantity: Positive,
 ) -> Fabrication? {
   claim if succeeds { (result is not none) == has_room(price, self, board) }
   claim if succeeds and result is some(plan) {
-    plan.class == class and plan.price == price and holds_run(plan, self, board, quantity)
+    plan.class == class
+      and plan.price == price
+      and counts_tooling(plan, owned)
+      and holds_run(plan, self, board, quantity)
   }
 
   claim if succeeds {
     every other: Fabrication {
-      if other.price == price and holds_run(other, self, board, quantity) {
+      if other.class == class
+          and other.price == price
+          and counts_tooling(other, owned)
+          and holds_run(other, self, board, quantity) {
         is_no_dearer(result, other)
       }
     }
@@ -229,7 +258,14 @@ fn BoardShop.plan_at(
     )
   }
 
-  Fabrication { class, price, layout, panels, panels_cost: times(price.per_panel, panels) }
+  Fabrication {
+    class,
+    price,
+    is_tooling_reused: owned.has(Tooling { class, panel: price.panel }),
+    layout,
+    panels,
+    panels_cost: times(price.per_panel, panels),
+  }
 }
 
 proof fn fewest_panels(
@@ -247,20 +283,29 @@ proof fn fewest_panels(
   }
 }
 
-fn Fabrication.cost(self) -> Money { add_money(@price.tooling, @panels_cost) }
+internal fn Fabrication.tooling_cost(self) -> Money {
+  if @is_tooling_reused { 0 } else { @price.tooling }
+}
+
+fn Fabrication.cost(self) -> Money { add_money(@tooling_cost(), @panels_cost) }
 
 // Returns the way with the least cost of tooling plus panels, and of those, the first that's
-// listed.
-internal fn BoardShop.cheapest(self, board: Board, quantity: Positive) -> Fabrication {
-  claim if succeeds { makes_run(result, self, board, quantity) }
+// listed. Tooling that's `owned` costs nothing.
+internal fn BoardShop.cheapest(
+  self,
+  board: Board,
+  owned: Set<Tooling>,
+  quantity: Positive,
+) -> Fabrication {
+  claim if succeeds { makes_run(result, self, board, owned, quantity) }
   claim if succeeds {
     every other: Fabrication {
-      if makes_run(other, self, board, quantity) { exact_cost(result) <= exact_cost(other) }
+      if makes_run(other, self, board, owned, quantity) { exact_cost(result) <= exact_cost(other) }
     }
   }
 
   claim if fails NoClass(_) {
-    every other: Fabrication { not makes_run(other, self, board, quantity) }
+    every other: Fabrication { not makes_run(other, self, board, owned, quantity) }
   }
 
   claim if fails NoClass(refusal) { not can_make(self, board) and explains(refusal, self, board) }
@@ -272,7 +317,7 @@ internal fn BoardShop.cheapest(self, board: Board, quantity: Positive) -> Fabric
   var best: Fabrication? = none
   for name, class in @classes {
     invariant every other: Fabrication {
-      if makes_run(other, self, board, quantity) and not _rest.has(other.class) {
+      if makes_run(other, self, board, owned, quantity) and not _rest.has(other.class) {
         is_no_dearer(best, other)
       }
     }
@@ -282,12 +327,14 @@ internal fn BoardShop.cheapest(self, board: Board, quantity: Positive) -> Fabric
     for at, price in class.prices {
       invariant if earlier is some(plan) { is_no_dearer(best, plan) }
       invariant every other: Fabrication {
-        if class.prices[..at].has(other.price) and holds_run(other, self, board, quantity) {
+        if other.class == name
+            and class.prices[..at].has(other.price)
+            and makes_run(other, self, board, owned, quantity) {
           is_no_dearer(best, other)
         }
       }
 
-      plan = @plan_at(name, price, board, quantity) else continue
+      plan = @plan_at(name, price, board, owned, quantity) else continue
       if best is some(rival) and rival.cost() <= plan.cost() { continue }
       best = plan
     }

@@ -36,7 +36,7 @@ const shop = BoardShop {
 }
 
 test "a feature that's exactly at a class's limit is supported" {
-  plan = shop.cheapest(board, 5)
+  plan = shop.cheapest(board, Set(), 5)
   expect (plan.class, plan.panels, plan.panels_cost) == ("standard", 2, 20)
 }
 
@@ -51,13 +51,13 @@ test "one feature is enough to need a finer class" {
     Board { ..board, processes: ["via in pad"] },
     Board { ..board, layers: 4 },
   )
-  expect shop.cheapest(demanding, 5).class == "fine"
+  expect shop.cheapest(demanding, Set(), 5).class == "fine"
 }
 
 test "dearer tooling pays off in a larger run, and a tie goes to the first class" {
-  expect shop.cheapest(board, 28).class == "standard"  // 90.00 against 100.00
-  expect shop.cheapest(board, 29).class == "fine"      // Both cost 100.00.
-  expect shop.cheapest(board, 64).class == "fine"      // 140.00 against 180.00
+  expect shop.cheapest(board, Set(), 28).class == "standard"  // 90.00 against 100.00
+  expect shop.cheapest(board, Set(), 29).class == "fine"      // Both cost 100.00.
+  expect shop.cheapest(board, Set(), 64).class == "fine"      // 140.00 against 180.00
 }
 
 test "a tie within a class goes to its first price" {
@@ -65,16 +65,36 @@ test "a tie within a class goes to its first price" {
   var tied = copy shop
   tied.classes["standard"].prices =
     [first, second].map(panel => PanelPrice { layers: 2, panel, tooling: 20, per_panel: 10 })
-  expect tied.cheapest(board, 4).price.panel == first
+  expect tied.cheapest(board, Set(), 4).price.panel == first
+}
+
+fn tooling(class: Str, panel: Str) -> Set<Tooling> { Set.of([Tooling { class, panel }]) }
+
+test "tooling that I have can make a dearer class the cheapest" {
+  plan = shop.cheapest(board, tooling("fine", "large"), 5)
+  expect (plan.class, plan.is_tooling_reused, plan.cost()) == ("fine", true, 20)
+}
+
+test "tooling that I have is passed over if its panels cost more, or as much as an earlier class" {
+  owned = tooling("standard", "small")
+  expect shop.cheapest(board, owned, 36).class == "standard"  // 90.00 against 120.00
+  expect shop.cheapest(board, owned, 45).class == "fine"      // Both cost 120.00.
+  expect not shop.cheapest(board, owned, 45).is_tooling_reused
+}
+
+test "tooling is reused only if both its class and its panel match" {
+  owned = each(tooling("fine", "small"), tooling("standard", "large"))
+  quantity: Positive = each(5, 64)
+  expect shop.cheapest(board, owned, quantity) == shop.cheapest(board, Set(), quantity)
 }
 
 fn refusal(impossible: Board) -> Text {
-  _ = shop.cheapest(impossible, 5) catch e { return "{e}" }
+  _ = shop.cheapest(impossible, Set(), 5) catch e { return "{e}" }
   "accepted"
 }
 
 test "a factory with no classes says so" {
-  expect BoardShop { ..shop, classes: Map() }.cheapest(board, 5) fails NoClass(reason)
+  expect BoardShop { ..shop, classes: Map() }.cheapest(board, Set(), 5) fails NoClass(reason)
     and "{reason}" == "the factory lists no classes"
 }
 
@@ -94,7 +114,7 @@ test "a refusal says what stops each class" {
 
 test "a class whose large panel is for other layers isn't said to have none" {
   long = Board { ..board, size: Outline { width: 150, height: 50 } }
-  expect shop.cheapest(long, 5).class == "fine"
+  expect shop.cheapest(long, Set(), 5).class == "fine"
   expect not refusal(Board { ..long, layers: 4 }).contains("fine has no panel that's large enough;")
 }
 
@@ -147,7 +167,11 @@ test "a refusal's words are true" (rows: [(Layers, Bool)?; 3], layers: Layers, s
     Board { ..plain, smallest: Features { ..board.smallest, drill: 0.1 } },
     Board { ..plain, processes: ["via in pad", "flex"] },
   ] {
-    _ = BoardShop { ..shop, classes: Map.of_pairs([("it", class)]) }.cheapest(wanted, 5) catch e {
+    _ = BoardShop { ..shop, classes: Map.of_pairs([("it", class)]) }.cheapest(
+      wanted,
+      Set(),
+      5,
+    ) catch e {
       expect is_true("{e}".trim_prefix("no class can make this board: it "), class, wanted)
     }
   }

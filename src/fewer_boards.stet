@@ -9,6 +9,7 @@ pub proof fn fewer_cost_no_more(few: Quote, many: Quote, job: Job, factory: Fact
 
   boards_cost_no_more(
     few.fabrication, few.quantity, many.fabrication, many.quantity, factory.fabrication, job.board,
+    job.have.tooling,
   )
   parts_cost_no_more(
     few.purchases, few.quantity, many.purchases, many.quantity, job.parts, factory.assembly,
@@ -30,8 +31,11 @@ proof fn boards_cost_no_more(
   many: Positive,
   shop: BoardShop,
   board: Board,
+  owned: Set<Tooling>,
 ) {
-  require is_cheapest(small, shop, board, few), makes_run(large, shop, board, many), few <= many
+  require is_cheapest(small, shop, board, owned, few),
+    makes_run(large, shop, board, owned, many),
+    few <= many
   claim exact_cost(small) <= exact_cost(large)
 
   // The larger run's plan would do, without the panels that the smaller doesn't need.
@@ -40,7 +44,7 @@ proof fn boards_cost_no_more(
   cents = panels * large.price.per_panel.units
   prove 0 <= cents <= large.panels_cost.units
   trimmed = Fabrication { ..large, panels, panels_cost: Money.units(cents) }
-  prove makes_run(trimmed, shop, board, few)
+  prove makes_run(trimmed, shop, board, owned, few)
 }
 
 proof fn part_costs_no_more(

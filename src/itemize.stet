@@ -41,7 +41,7 @@ fn Plan.setup_bill(self, line: AssemblyLine, parts: PartCosts) -> Bill {
   claim if rules.setup_work(self, line) + parts.loading.units <= Int.max_value() { succeeds }
 
   var costs = Bill()
-  costs.add(:tooling, @fabrication.price.tooling)
+  costs.add(:tooling, @fabrication.tooling_cost())
   costs.add(:stencils, times(line.stencil, @surface.sides))
   costs.add(:surface_setup, times(line.surface_setup, @surface.sides))
   costs.add(:through_hole_setup, times(line.through_hole_setup, @through_hole.sides))

@@ -1,6 +1,6 @@
 // Finds what a job names in the factory's tables.
 
-pub type Kind = package | packaging | test | rush
+pub type Kind = class | panel | package | packaging | test | rush
 
 pub data Unlisted { kind: Kind, name: Text }
 

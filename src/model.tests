@@ -9,6 +9,7 @@ import ./numbers { Clearance, FeatureSize, Length, Money, Percent, Positive, Uni
 import ./panels { Layout, Outline, Panel }
 import ./pricing { Factory, Job, Plan, Rush, TestPrice }
 import ./purchasing { Need, Offer, Packaging, Purchase }
+import ./stock { Stock, Tooling }
 
 // The numbers are small, so that ties, exact fits and refusals are all common.
 type Few = Int where 0 <= it <= 3
@@ -39,6 +40,9 @@ data PartSample {
 
 type Sides = top | bottom | both
 
+// There's a flag for each of the three classes on each of the two panels.
+data StockSample { tooling: [Bool; 6] }
+
 data Sample {
   size: (Some, Some),
   smallest: (Few, Few, Few),
@@ -47,6 +51,7 @@ data Sample {
   parts: [PartSample?; 4],
   wanted_tests: [Few?; 3],
   wanted_rush: Few?,
+  have: StockSample?,
   panels: [PanelSample; 2],
   classes: [ClassSample; 3],
   packages: [(Mount, Price, Price, Few); 4],
@@ -83,6 +88,17 @@ fn PartSample.part(self) -> Part {
   }
 }
 
+fn StockSample.stock(self) -> Stock {
+  var have = Stock {}
+  for at, is_owned in @tooling {
+    if is_owned {
+      have.tooling.add(Tooling { class: "{at / 2}", panel: "{at % 2}" })
+    }
+  }
+
+  have
+}
+
 fn Sample.job(self, quantities: List<Int>) -> Job {
   var parts = Map<Text, Part>()
   for at, sample in @parts {
@@ -100,6 +116,7 @@ fn Sample.job(self, quantities: List<Int>) -> Job {
     tests: Set.of(@wanted_tests.filter_map(at => Text("{try at}"))),
     rush: @wanted_rush.map(at => Text("{at}")),
     quantities: quantities.map(quantity => Positive(quantity)),
+    have: @have.map(sample => sample.stock()) else Stock {},
   }
 }
 
@@ -187,7 +204,7 @@ fn fullest_layout(size: Outline, panel: Panel) -> Layout {
 }
 
 // Every way to make the bare boards, in the order that settles a tie.
-fn ways_to_make(board: Board, shop: BoardShop, quantity: Int) -> List<Fabrication> {
+fn ways_to_make(board: Board, have: Stock, shop: BoardShop, quantity: Int) -> List<Fabrication> {
   var ways = List<Fabrication>()
   for name, class in shop.classes {
     if class.smallest.trace > board.smallest.trace
@@ -202,11 +219,16 @@ fn ways_to_make(board: Board, shop: BoardShop, quantity: Int) -> List<Fabricatio
       if layout.boards == 0 { continue }
       panels = rounded_up(quantity, layout.boards)
       panels_cost = Money.units(panels * price.per_panel.units)
-      ways.push(Fabrication { class: name, price, layout, panels, panels_cost })
+      is_tooling_reused = have.tooling.any(mine => mine.class == name and mine.panel == price.panel)
+      ways.push(Fabrication { class: name, price, is_tooling_reused, layout, panels, panels_cost })
     }
   }
 
   ways
+}
+
+fn tooling_charge(way: Fabrication) -> Money {
+  if way.is_tooling_reused { 0 } else { way.price.tooling }
 }
 
 fn cheapest_order(part: Part, line: AssemblyLine, quantity: Int) -> Purchase {
@@ -252,10 +274,10 @@ fn count_work(job: Job, line: AssemblyLine, mount: Mount) -> Work {
 // Returns none if the board can't be made.
 fn model_plan(job: Job, factory: Factory, quantity: Positive) -> Plan? {
   line = factory.assembly
-  ways = ways_to_make(job.board, factory.fabrication, quantity)
+  ways = ways_to_make(job.board, job.have, factory.fabrication, quantity)
   Plan {
     quantity,
-    fabrication: try ways.min_by(way => way.price.tooling + way.panels_cost),
+    fabrication: try ways.min_by(way => tooling_charge(way) + way.panels_cost),
     surface: count_work(job, line, :surface),
     through_hole: count_work(job, line, :through_hole),
     purchases: Map.of_pairs(
@@ -273,7 +295,7 @@ fn model_items(plan: Plan, job: Job, factory: Factory) -> (List<Item>, List<Item
   needed = orders.sum(order => cost_of(order.need.placed + order.spares, order.offer.each))
   bought = orders.sum(order => order.cost)
   var one_time: List<Item> = [
-    item(:tooling, plan.fabrication.price.tooling),
+    item(:tooling, tooling_charge(plan.fabrication)),
     item(:stencils, line.stencil * plan.surface.sides),
     item(:surface_setup, line.surface_setup * plan.surface.sides),
     item(:through_hole_setup, line.through_hole_setup * plan.through_hole.sides),

@@ -14,6 +14,7 @@ import ./numbers {
 import ./ordinary
 import ./purchasing { Purchase, exact_outlay }
 import ./rules
+import ./stock { Stock }
 
 pub data Job {
   board: Board,
@@ -21,6 +22,7 @@ pub data Job {
   tests: Set<Text> = Set(),
   rush: Text? = none,
   quantities: Quantities,
+  have: Stock = Stock {},  // Each quantity starts from all of this.
 }
 
 pub type Quantities = List<Positive> where it.size > 0, "needs at least one quantity"
@@ -64,6 +66,17 @@ pub data Plan {
   purchases: Map<Text, Purchase>,
 }
 
+// A misspelled name would never match, and the customer would pay again for what they have.
+fn Factory.check_names(self, have: Stock) {
+  claim if succeeds { rules.lists_stock(have, self) }
+  claim if fails Unlisted(missing) { rules.stock_lacks(have, missing, self) }
+
+  for tooling in have.tooling {
+    _ = listed(@fabrication.classes, :class, tooling.class)
+    _ = listed(@fabrication.panels, :panel, tooling.panel)
+  }
+}
+
 pub fn quote_run(job: Job, factory: Factory, quantity: Positive) -> Quote {
   claim if succeeds {
     result.quantity == quantity and rules.is_sound(result, job, factory)
@@ -80,9 +93,10 @@ pub fn quote_run(job: Job, factory: Factory, quantity: Positive) -> Quote {
     ordinary.job(job) and ordinary.factory(factory) and quantity <= ordinary.max_quantity
   claim if is_ordinary { never fails TooLarge }
 
+  factory.check_names(job.have)
   plan = Plan {
     quantity,
-    fabrication: factory.fabrication.cheapest(job.board, quantity),
+    fabrication: factory.fabrication.cheapest(job.board, job.have.tooling, quantity),
     surface: factory.assembly.work(job.parts, :surface),
     through_hole: factory.assembly.work(job.parts, :through_hole),
     purchases: factory.assembly.buy_parts(job.parts, quantity),

@@ -7,12 +7,15 @@ import ./assembly {
   AssemblyLine, Part, are_best_buys, is_best_buy, is_listed, is_work, part_lacks, supplies,
 }
 import ./bill { Charge, Line }
-import ./fabrication { Board, BoardShop, Fabrication, exact_cost, is_cheapest, makes_run }
+import ./fabrication {
+  Board, BoardShop, Fabrication, exact_cost, exact_tooling, is_cheapest, makes_run,
+}
 import ./lookup { Unlisted }
 import ./numbers { Money, Percent, Positive, exact_percent, exact_price, is_nearest_share }
 import ./ordinary
 import ./purchasing { Purchase, exact_outlay }
 import ./pricing { Factory, Job, Plan, Quote, Rush }
+import ./stock { Stock, Tooling }
 
 // What holds of every quote. Each cost is on its own line of the right bill, with no other lines.
 pub spec fn is_sound(run: Quote, job: Job, factory: Factory) -> Bool {
@@ -32,7 +35,7 @@ spec fn plan_of(run: Quote) -> Plan {
 
 // The bare boards and the parts are the cheapest that will do, and all the work is counted.
 pub spec fn is_planned(plan: Plan, job: Job, factory: Factory) -> Bool {
-  is_cheapest(plan.fabrication, factory.fabrication, job.board, plan.quantity)
+  is_cheapest(plan.fabrication, factory.fabrication, job.board, job.have.tooling, plan.quantity)
     and are_best_buys(plan.purchases, job.parts, factory.assembly, plan.quantity)
     and is_work(plan.surface, job.parts.values(), factory.assembly, :surface)
     and is_work(plan.through_hole, job.parts.values(), factory.assembly, :through_hole)
@@ -59,7 +62,7 @@ spec fn one_time_work(plan: Plan, job: Job, factory: Factory) -> Int {
 }
 
 pub spec fn setup_work(plan: Plan, line: AssemblyLine) -> Int {
-  plan.fabrication.price.tooling.units
+  exact_tooling(plan.fabrication)
     + (line.stencil.units + line.surface_setup.units) * plan.surface.sides
     + line.through_hole_setup.units * plan.through_hole.sides
 }
@@ -86,7 +89,7 @@ pub spec fn per_board_lines(plan: Plan, job: Job, factory: Factory) -> [Line] {
 
 pub spec fn setup_lines(plan: Plan, line: AssemblyLine) -> [Line] {
   [
-    (:tooling, plan.fabrication.price.tooling.units),
+    (:tooling, exact_tooling(plan.fabrication)),
     (:stencils, line.stencil.units * plan.surface.sides),
     (:surface_setup, line.surface_setup.units * plan.surface.sides),
     (:through_hole_setup, line.through_hole_setup.units * plan.through_hole.sides),
@@ -138,7 +141,8 @@ spec fn rush_of(job: Job, factory: Factory) -> Rush? { factory.rushes.get(try jo
 
 // Whether the job really uses a name that the factory doesn't list.
 pub spec fn is_missing(missing: Unlisted, job: Job, factory: Factory) -> Bool {
-  match missing.kind {
+  stock_lacks(job.have, missing, factory) or match missing.kind {
+    :class | :panel => false
     :package | :packaging => any _, part in job.parts {
       part_lacks(part, missing, factory.assembly)
     }
@@ -147,9 +151,31 @@ pub spec fn is_missing(missing: Unlisted, job: Job, factory: Factory) -> Bool {
   }
 }
 
+// Whether `missing` names something in a stock that the factory doesn't list.
+pub spec fn stock_lacks(have: Stock, missing: Unlisted, factory: Factory) -> Bool {
+  shop = factory.fabrication
+  match missing.kind {
+    :class => not shop.classes.has(missing.name)
+      and any tooling in have.tooling { tooling.class == missing.name }
+    :panel => not shop.panels.has(missing.name)
+      and any tooling in have.tooling { tooling.panel == missing.name }
+    :package | :packaging | :test | :rush => false
+  }
+}
+
 // Whether the factory lists every name that the job uses.
 pub spec fn is_all_listed(job: Job, factory: Factory) -> Bool {
-  lists_services(job, factory) and every _, part in job.parts { is_listed(part, factory.assembly) }
+  lists_services(job, factory)
+    and lists_stock(job.have, factory)
+    and every _, part in job.parts { is_listed(part, factory.assembly) }
+}
+
+// Whether it lists every name in a stock.
+pub spec fn lists_stock(have: Stock, factory: Factory) -> Bool {
+  shop = factory.fabrication
+  every tooling in have.tooling {
+    shop.classes.has(tooling.class) and shop.panels.has(tooling.panel)
+  }
 }
 
 // Whether it lists the job's tests and its rush.

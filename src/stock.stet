@@ -1,0 +1,9 @@
+// What a customer already has, from an earlier run of the same design or from their own shelves.
+
+import json { Json }
+
+pub data Tooling { class: Text, panel: Text }
+
+pub data Stock { tooling: Set<Tooling> = Set() }
+
+pub Stock is Json
