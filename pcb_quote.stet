@@ -26,6 +26,7 @@ pub type Offer = purchasing.Offer
 pub type Quantities = pricing.Quantities
 pub type Stock = stock.Stock
 pub type Tooling = stock.Tooling
+pub type Side = stock.Side
 
 // A factory's price tables.
 pub type Factory = pricing.Factory

@@ -6,6 +6,7 @@ import ./ordinary
 import ./purchasing {
   Need, Offers, Packaging, Purchase, cheapest_purchase, covers, exact_outlay, offers_lack,
 }
+import ./stock { Side }
 
 // `top` and `bottom` are how many go on that side of one board. Each pin makes one solder joint.
 pub data Part { package: Text, pins: Positive, top: Count = 0, bottom: Count = 0, offers: Offers }
@@ -30,7 +31,7 @@ pub data AssemblyLine {
 }
 
 // The work on one board for the parts with one kind of mount. Each side that has any needs a setup.
-pub data Work { joints: Count, soldering: UnitPrice, sides: Count }
+pub data Work { joints: Count, soldering: UnitPrice, sides: Count, has_top: Bool, has_bottom: Bool }
 
 spec fn has_mount(part: Part, line: AssemblyLine, mount: Mount) -> Bool {
   line.packages.get(part.package) is some(package) and package.mount == mount
@@ -53,6 +54,7 @@ pub spec fn is_work(work: Work, parts: [Part], line: AssemblyLine, mount: Mount)
   work.joints == parts.sum(part => joints_of(part, line, mount))
     and work.soldering.units == parts.sum(part => soldering_of(part, line, mount))
     and work.sides == if has_top and has_bottom { 2 } else if has_top or has_bottom { 1 } else { 0 }
+    and (work.has_top, work.has_bottom) == (has_top, has_bottom)
 }
 
 internal fn AssemblyLine.work(self, parts: Map<Text, Part>, mount: Mount) -> Work {
@@ -96,10 +98,20 @@ internal fn AssemblyLine.work(self, parts: Map<Text, Part>, mount: Mount) -> Wor
     has_bottom = has_bottom or part.bottom > 0
   }
 
-  Work { joints, soldering: UnitPrice.units(soldering), sides: count_sides(has_top, has_bottom) }
+  Work {
+    joints,
+    soldering: UnitPrice.units(soldering),
+    sides: count_sides(has_top, has_bottom),
+    has_top,
+    has_bottom,
+  }
 }
 
 fn count_sides(has_top: Bool, has_bottom: Bool) -> Count { [has_top, has_bottom].count(it => it) }
+
+internal fn Work.sides_among(self, sides: Set<Side>) -> Count {
+  count_sides(@has_top and sides.has(:top), @has_bottom and sides.has(:bottom))
+}
 
 // Whether this is what a run needs of a part. The spares are the package's percentage, rounded up,
 // or its minimum if that's more. Through-hole parts are put in by hand, so they're never loaded.

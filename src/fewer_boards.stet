@@ -94,6 +94,7 @@ proof fn parts_cost_no_more(
 proof fn work_costs_no_more(few: Plan, many: Plan, job: Job, factory: Factory) {
   require few.quantity <= many.quantity, exact_cost(few.fabrication) <= exact_cost(many.fabrication)
   require few.surface == many.surface, few.through_hole == many.through_hole
+  require many.reused_stencils <= few.reused_stencils <= few.surface.sides
   claim 0 <= all_work(few, job, factory) <= all_work(many, job, factory)
 
   sum_le(

@@ -5,6 +5,7 @@ part of pricing
 data Bills { one_time: Bill, per_board: Bill }
 
 fn Plan.itemize(self, job: Job, factory: Factory) -> Bills {
+  proved require @reused_stencils <= @surface.sides
   proved require every _, purchase in @purchases { pays_for_spares(purchase) }
   claim if succeeds {
     result.one_time.lines() == rules.one_time_lines(self, job, factory)
@@ -31,6 +32,7 @@ fn Plan.itemize(self, job: Job, factory: Factory) -> Bills {
 }
 
 fn Plan.setup_bill(self, line: AssemblyLine, parts: PartCosts) -> Bill {
+  proved require @reused_stencils <= @surface.sides
   proved require parts.are_for(@purchases)
   claim if succeeds {
     result.lines() == rules.setup_lines(self, line)
@@ -42,7 +44,7 @@ fn Plan.setup_bill(self, line: AssemblyLine, parts: PartCosts) -> Bill {
 
   var costs = Bill()
   costs.add(:tooling, @fabrication.tooling_cost())
-  costs.add(:stencils, times(line.stencil, @surface.sides))
+  costs.add(:stencils, times(line.stencil, @surface.sides - @reused_stencils))
   costs.add(:surface_setup, times(line.surface_setup, @surface.sides))
   costs.add(:through_hole_setup, times(line.through_hole_setup, @through_hole.sides))
   costs.add(:loading, parts.loading)

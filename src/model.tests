@@ -9,7 +9,7 @@ import ./numbers { Clearance, FeatureSize, Length, Money, Percent, Positive, Uni
 import ./panels { Layout, Outline, Panel }
 import ./pricing { Factory, Job, Plan, Rush, TestPrice }
 import ./purchasing { Need, Offer, Packaging, Purchase }
-import ./stock { Stock, Tooling }
+import ./stock { Side, Stock, Tooling }
 
 // The numbers are small, so that ties, exact fits and refusals are all common.
 type Few = Int where 0 <= it <= 3
@@ -41,7 +41,7 @@ data PartSample {
 type Sides = top | bottom | both
 
 // There's a flag for each of the three classes on each of the two panels.
-data StockSample { tooling: [Bool; 6] }
+data StockSample { tooling: [Bool; 6], stencils: [Side?; 2] }
 
 data Sample {
   size: (Some, Some),
@@ -89,7 +89,7 @@ fn PartSample.part(self) -> Part {
 }
 
 fn StockSample.stock(self) -> Stock {
-  var have = Stock {}
+  var have = Stock { stencils: Set.of(@stencils.filter_map(side => side)) }
   for at, is_owned in @tooling {
     if is_owned {
       have.tooling.add(Tooling { class: "{at / 2}", panel: "{at % 2}" })
@@ -258,9 +258,11 @@ fn cheapest_order(part: Part, line: AssemblyLine, quantity: Int) -> Purchase {
 
 fn count_work(job: Job, line: AssemblyLine, mount: Mount) -> Work {
   parts = job.parts.values().filter(part => line.packages[part.package].mount == mount)
-  var work = Work { joints: 0, soldering: 0, sides: 0 }
-  if parts.any(part => part.top > 0) { work.sides += 1 }
-  if parts.any(part => part.bottom > 0) { work.sides += 1 }
+  has_top = parts.any(part => part.top > 0)
+  has_bottom = parts.any(part => part.bottom > 0)
+  var work = Work { joints: 0, soldering: 0, sides: 0, has_top, has_bottom }
+  if has_top { work.sides += 1 }
+  if has_bottom { work.sides += 1 }
   for part in parts {
     for _ in 0..part.top + part.bottom {
       work.joints += part.pins
@@ -271,15 +273,21 @@ fn count_work(job: Job, line: AssemblyLine, mount: Mount) -> Work {
   work
 }
 
+fn stencils_for(surface: Work) -> List<Side> {
+  Side.all.filter(side => if side == :top { surface.has_top } else { surface.has_bottom })
+}
+
 // Returns none if the board can't be made.
 fn model_plan(job: Job, factory: Factory, quantity: Positive) -> Plan? {
   line = factory.assembly
   ways = ways_to_make(job.board, job.have, factory.fabrication, quantity)
+  surface = count_work(job, line, :surface)
   Plan {
     quantity,
     fabrication: try ways.min_by(way => tooling_charge(way) + way.panels_cost),
-    surface: count_work(job, line, :surface),
+    surface,
     through_hole: count_work(job, line, :through_hole),
+    reused_stencils: stencils_for(surface).count(side => job.have.stencils.has(side)),
     purchases: Map.of_pairs(
       job.parts.map((name, part) => (name, cheapest_order(part, line, quantity)))
     ),
@@ -294,9 +302,10 @@ fn model_items(plan: Plan, job: Job, factory: Factory) -> (List<Item>, List<Item
   placed = orders.sum(order => cost_of(order.need.placed, order.offer.each))
   needed = orders.sum(order => cost_of(order.need.placed + order.spares, order.offer.each))
   bought = orders.sum(order => order.cost)
+  new_stencils = stencils_for(plan.surface).count(side => not job.have.stencils.has(side))
   var one_time: List<Item> = [
     item(:tooling, tooling_charge(plan.fabrication)),
-    item(:stencils, line.stencil * plan.surface.sides),
+    item(:stencils, line.stencil * new_stencils),
     item(:surface_setup, line.surface_setup * plan.surface.sides),
     item(:through_hole_setup, line.through_hole_setup * plan.through_hole.sides),
     item(:loading, loading),
@@ -355,6 +364,7 @@ test "quotes agree with the model" (sample: Sample, many: Many) {
     plan = model_plan(job, factory, run.quantity) else panic("this board can't be made")
     expect run.fabrication == plan.fabrication
     expect (run.surface, run.through_hole) == (plan.surface, plan.through_hole)
+    expect run.reused_stencils == plan.reused_stencils
     expect run.purchases == plan.purchases
 
     (one_time, per_board) = model_items(plan, job, factory)

@@ -90,6 +90,7 @@ pub spec fn plan(run: Plan) -> Bool {
     and exact_cost(run.fabrication) <= max_board_cents
     and work(run.surface)
     and work(run.through_hole)
+    and run.reused_stencils <= run.surface.sides
     and run.purchases.size <= max_parts
     and every _, purchase in run.purchases { exact_outlay(purchase) <= max_part_cents }
 }

@@ -8,8 +8,8 @@ import ./bill { Bill }
 import ./fabrication { Board, BoardShop, Fabrication, NoClass, can_make, explains }
 import ./lookup { Unlisted, listed }
 import ./numbers {
-  Money, Percent, Positive, TooLarge, add, add_money, exact_percent, extended, percent_of, share,
-  times,
+  Count, Money, Percent, Positive, TooLarge, add, add_money, exact_percent, extended, percent_of,
+  share, times,
 }
 import ./ordinary
 import ./purchasing { Purchase, exact_outlay }
@@ -46,6 +46,7 @@ pub data Quote {
   fabrication: Fabrication,
   surface: Work,
   through_hole: Work,
+  reused_stencils: Count,
   purchases: Map<Text, Purchase>,
   one_time: Bill,
   per_board: Bill,
@@ -63,6 +64,7 @@ pub data Plan {
   fabrication: Fabrication,
   surface: Work,
   through_hole: Work,
+  reused_stencils: Count,
   purchases: Map<Text, Purchase>,
 }
 
@@ -94,11 +96,14 @@ pub fn quote_run(job: Job, factory: Factory, quantity: Positive) -> Quote {
   claim if is_ordinary { never fails TooLarge }
 
   factory.check_names(job.have)
+  bare_boards = factory.fabrication.cheapest(job.board, job.have.tooling, quantity)
+  surface = factory.assembly.work(job.parts, :surface)
   plan = Plan {
     quantity,
-    fabrication: factory.fabrication.cheapest(job.board, job.have.tooling, quantity),
-    surface: factory.assembly.work(job.parts, :surface),
+    fabrication: bare_boards,
+    surface,
     through_hole: factory.assembly.work(job.parts, :through_hole),
+    reused_stencils: surface.sides_among(job.have.stencils),
     purchases: factory.assembly.buy_parts(job.parts, quantity),
   }
 
@@ -112,6 +117,7 @@ pub fn quote_run(job: Job, factory: Factory, quantity: Positive) -> Quote {
     fabrication: plan.fabrication,
     surface: plan.surface,
     through_hole: plan.through_hole,
+    reused_stencils: plan.reused_stencils,
     purchases: plan.purchases,
     one_time,
     per_board,

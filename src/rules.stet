@@ -4,7 +4,7 @@
 part fewer_boards, total_fits
 
 import ./assembly {
-  AssemblyLine, Part, are_best_buys, is_best_buy, is_listed, is_work, part_lacks, supplies,
+  AssemblyLine, Part, Work, are_best_buys, is_best_buy, is_listed, is_work, part_lacks, supplies,
 }
 import ./bill { Charge, Line }
 import ./fabrication {
@@ -29,8 +29,8 @@ pub spec fn is_sound(run: Quote, job: Job, factory: Factory) -> Bool {
 }
 
 spec fn plan_of(run: Quote) -> Plan {
-  Quote { quantity, fabrication, surface, through_hole, purchases, .. } = run
-  Plan { quantity, fabrication, surface, through_hole, purchases }
+  Quote { quantity, fabrication, surface, through_hole, reused_stencils, purchases, .. } = run
+  Plan { quantity, fabrication, surface, through_hole, reused_stencils, purchases }
 }
 
 // The bare boards and the parts are the cheapest that will do, and all the work is counted.
@@ -39,6 +39,14 @@ pub spec fn is_planned(plan: Plan, job: Job, factory: Factory) -> Bool {
     and are_best_buys(plan.purchases, job.parts, factory.assembly, plan.quantity)
     and is_work(plan.surface, job.parts.values(), factory.assembly, :surface)
     and is_work(plan.through_hole, job.parts.values(), factory.assembly, :through_hole)
+    and plan.reused_stencils == reusable_stencils(plan.surface, job.have)
+}
+
+// A stencil is reused if the customer has it, and its side has surface parts.
+spec fn reusable_stencils(surface: Work, have: Stock) -> Int {
+  top = if surface.has_top and have.stencils.has(:top) { 1 } else { 0 }
+  bottom = if surface.has_bottom and have.stencils.has(:bottom) { 1 } else { 0 }
+  top + bottom
 }
 
 // Whatever lines the bills have, a customer pays once for the work, the purchases and the rush, and
@@ -63,7 +71,8 @@ spec fn one_time_work(plan: Plan, job: Job, factory: Factory) -> Int {
 
 pub spec fn setup_work(plan: Plan, line: AssemblyLine) -> Int {
   exact_tooling(plan.fabrication)
-    + (line.stencil.units + line.surface_setup.units) * plan.surface.sides
+    + line.stencil.units * (plan.surface.sides - plan.reused_stencils)
+    + line.surface_setup.units * plan.surface.sides
     + line.through_hole_setup.units * plan.through_hole.sides
 }
 
@@ -90,7 +99,7 @@ pub spec fn per_board_lines(plan: Plan, job: Job, factory: Factory) -> [Line] {
 pub spec fn setup_lines(plan: Plan, line: AssemblyLine) -> [Line] {
   [
     (:tooling, exact_tooling(plan.fabrication)),
-    (:stencils, line.stencil.units * plan.surface.sides),
+    (:stencils, line.stencil.units * (plan.surface.sides - plan.reused_stencils)),
     (:surface_setup, line.surface_setup.units * plan.surface.sides),
     (:through_hole_setup, line.through_hole_setup.units * plan.through_hole.sides),
     (:loading, plan.purchases.values().sum(purchase => purchase.loading.units)),

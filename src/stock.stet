@@ -4,6 +4,8 @@ import json { Json }
 
 pub data Tooling { class: Text, panel: Text }
 
-pub data Stock { tooling: Set<Tooling> = Set() }
+pub type Side = top | bottom
+
+pub data Stock { tooling: Set<Tooling> = Set(), stencils: Set<Side> = Set() }
 
 pub Stock is Json

@@ -60,3 +60,21 @@ test "tooling for an unlisted class or panel is refused" {
     name: "half",
   }
 }
+
+test "a side whose stencil I have still pays for its setup" {
+  runs = having(`{"tooling": [{"class": "standard", "panel": "quarter"}], "stencils": ["top"]}`)
+  expect totals(runs) == [497.34, 585.64, 2781.9]
+  for run in runs {
+    expect (run.fabrication.class, run.reused_stencils) == ("standard", 1)
+    expect (charged(run, :tooling), charged(run, :stencils)) == (0, 25)
+    expect charged(run, :surface_setup) == 120
+  }
+}
+
+test "a stencil for a side with no surface parts saves nothing" {
+  var job = example(`{"stencils": ["bottom"]}`)
+  job.parts["100 nF capacitor"].bottom = 0
+  job.parts["Debug header"].bottom = 1
+  run = priced(job)[0]
+  expect (run.reused_stencils, charged(run, :stencils)) == (0, 25)
+}
