@@ -27,6 +27,7 @@ pub type Quantities = pricing.Quantities
 pub type Stock = stock.Stock
 pub type Tooling = stock.Tooling
 pub type Side = stock.Side
+pub type Lots = stock.Lots
 
 // A factory's price tables.
 pub type Factory = pricing.Factory

@@ -4,9 +4,10 @@ import ./lookup { Unlisted, listed }
 import ./numbers { Count, Money, Percent, Positive, TooLarge, UnitPrice, add, percent_of, product }
 import ./ordinary
 import ./purchasing {
-  Need, Offers, Packaging, Purchase, cheapest_purchase, covers, exact_outlay, offers_lack,
+  Need, Offers, Packaging, Purchase, cheapest_purchase, covers, exact_outlay, lists_lots,
+  offers_lack, tops_up_whole_lot,
 }
-import ./stock { Side }
+import ./stock { Lots, Side, Stock, lots_of }
 
 // `top` and `bottom` are how many go on that side of one board. Each pin makes one solder joint.
 pub data Part { package: Text, pins: Positive, top: Count = 0, bottom: Count = 0, offers: Offers }
@@ -136,30 +137,47 @@ fn Part.need(self, package: Package, quantity: Positive) -> Need {
   Need { placed, spares, loads }
 }
 
-// Whether a purchase from one of a part's offers covers what a run needs of that part.
-pub spec fn supplies(purchase: Purchase, part: Part, line: AssemblyLine, quantity: Int) -> Bool {
+// Whether a purchase from a part's lots and offers covers what a run needs of that part.
+pub spec fn supplies(
+  purchase: Purchase,
+  part: Part,
+  lots: Lots,
+  line: AssemblyLine,
+  quantity: Int,
+) -> Bool {
   line.packages.get(part.package) is some(package)
     and is_need(purchase.need, part, package, quantity)
-    and part.offers.has(purchase.offer)
-    and covers(purchase, purchase.need, line.packagings)
+    and covers(purchase, purchase.need, lots, part.offers, line.packagings)
 }
 
-// Whether it also costs no more, with its loading, than any other order from any of those offers.
-pub spec fn is_best_buy(purchase: Purchase, part: Part, line: AssemblyLine, quantity: Int) -> Bool {
-  supplies(purchase, part, line, quantity) and every other: Purchase {
-    if supplies(other, part, line, quantity) { exact_outlay(purchase) <= exact_outlay(other) }
-  }
+// Whether it also costs no more, with its loading, than any other lot, order or top-up.
+pub spec fn is_best_buy(
+  purchase: Purchase,
+  part: Part,
+  lots: Lots,
+  line: AssemblyLine,
+  quantity: Int,
+) -> Bool {
+  supplies(purchase, part, lots, line, quantity)
+    and tops_up_whole_lot(purchase, lots)
+    and every other: Purchase {
+      if supplies(other, part, lots, line, quantity) {
+        exact_outlay(purchase) <= exact_outlay(other)
+      }
+    }
 }
 
 // Whether the purchases are the best buy of each part, in the parts' order, and nothing else.
 pub spec fn are_best_buys(
   purchases: Map<Text, Purchase>,
   parts: Map<Text, Part>,
+  have: Stock,
   line: AssemblyLine,
   quantity: Int,
 ) -> Bool {
   purchases.keys() == parts.keys() and every name, part in parts {
-    purchases.get(name) is some(purchase) and is_best_buy(purchase, part, line, quantity)
+    purchases.get(name) is some(purchase)
+      and is_best_buy(purchase, part, lots_of(have, name), line, quantity)
   }
 }
 
@@ -177,26 +195,29 @@ pub spec fn part_lacks(part: Part, missing: Unlisted, line: AssemblyLine) -> Boo
     or offers_lack(part.offers, missing, line.packagings)
 }
 
-fn AssemblyLine.buy_part(self, part: Part, quantity: Positive) -> Purchase {
-  claim if succeeds { is_best_buy(result, part, self, quantity) }
+fn AssemblyLine.buy_part(self, part: Part, lots: Lots, quantity: Positive) -> Purchase {
+  proved require lists_lots(lots, @packagings)
+  claim if succeeds { is_best_buy(result, part, lots, self, quantity) }
   claim if succeeds { is_listed(part, self) }
   claim if fails Unlisted(missing) { part_lacks(part, missing, self) }
 
   claim if ordinary.line(self) and ordinary.part(part) and quantity <= ordinary.max_quantity {
-    if succeeds { exact_outlay(result) <= ordinary.max_part_cents } else { never fails TooLarge }
+    if succeeds { ordinary.purchase(result) } else { never fails TooLarge }
   }
 
   need = part.need(listed(@packages, :package, part.package), quantity)
-  cheapest_purchase(part.offers, need, @packagings)
+  cheapest_purchase(lots, part.offers, need, @packagings)
 }
 
 // Returns a purchase for each part, by its name.
 internal fn AssemblyLine.buy_parts(
   self,
   parts: Map<Text, Part>,
+  have: Stock,
   quantity: Positive,
 ) -> Map<Text, Purchase> {
-  claim if succeeds { are_best_buys(result, parts, self, quantity) }
+  proved require every _, lots in have.parts { lists_lots(lots, @packagings) }
+  claim if succeeds { are_best_buys(result, parts, have, self, quantity) }
   claim if succeeds {
     every _, part in parts { is_listed(part, self) }
   }
@@ -207,13 +228,13 @@ internal fn AssemblyLine.buy_parts(
 
   claim if ordinary.line(self) and ordinary.parts(parts) and quantity <= ordinary.max_quantity {
     if succeeds {
-      every _, purchase in result { exact_outlay(purchase) <= ordinary.max_part_cents }
+      every _, purchase in result { ordinary.purchase(purchase) }
     } else {
       never fails TooLarge
     }
   }
 
   var purchases = Map<Text, Purchase>()
-  for name, part in parts { purchases[name] = @buy_part(part, quantity) }
+  for name, part in parts { purchases[name] = @buy_part(part, have.lots(name), quantity) }
   purchases
 }

@@ -35,13 +35,13 @@ test "a side is set up only for the mounts that it has" {
 }
 
 test "spares are a percentage, rounded up, but no fewer than the minimum" {
-  expect line.buy_part(capacitor, 1).need == Need { placed: 10, spares: 5, loads: 2 }
-  expect line.buy_part(capacitor, 20).need.spares == 5
-  expect line.buy_part(capacitor, 21).need.spares == 6
+  expect line.buy_part(capacitor, Map(), 1).need == Need { placed: 10, spares: 5, loads: 2 }
+  expect line.buy_part(capacitor, Map(), 20).need.spares == 5
+  expect line.buy_part(capacitor, Map(), 21).need.spares == 6
 }
 
 test "a surface part is loaded once for each side, and a through-hole part never" {
-  purchases = line.buy_parts(named([capacitor, chip, header]), 5)
+  purchases = line.buy_parts(named([capacitor, chip, header]), Stock {}, 5)
   expect purchases.map((_, purchase) => (purchase.bought, purchase.loading))
     == [(59, 6), (8, 3), (10, 0)]
 }
@@ -49,5 +49,5 @@ test "a surface part is loaded once for each side, and a through-hole part never
 test "an unknown package is refused" {
   parts = named([Part { ..chip, package: "BGA" }])
   expect line.work(parts, :through_hole) fails Unlisted { kind: :package, name: "BGA" }
-  expect line.buy_parts(parts, 1) fails Unlisted { kind: :package, name: "BGA" }
+  expect line.buy_parts(parts, Stock {}, 1) fails Unlisted { kind: :package, name: "BGA" }
 }

@@ -12,7 +12,8 @@ pub proof fn fewer_cost_no_more(few: Quote, many: Quote, job: Job, factory: Fact
     job.have.tooling,
   )
   parts_cost_no_more(
-    few.purchases, few.quantity, many.purchases, many.quantity, job.parts, factory.assembly,
+    few.purchases, few.quantity, many.purchases, many.quantity, job.parts, job.have,
+    factory.assembly,
   )
   work_costs_no_more(plan_of(few), plan_of(many), job, factory)
   if rush_of(job, factory) is some(rush) {
@@ -53,22 +54,18 @@ proof fn part_costs_no_more(
   large: Purchase,
   many: Positive,
   part: Part,
+  lots: Lots,
   line: AssemblyLine,
 ) {
-  require is_best_buy(small, part, line, few), supplies(large, part, line, many), few <= many
+  require is_best_buy(small, part, lots, line, few),
+    supplies(large, part, lots, line, many),
+    few <= many
   claim exact_outlay(small) <= exact_outlay(large)
 
-  // The larger run's order would do.
-  prove supplies(
-    Purchase {
-      ..large,
-      need: small.need,
-      spares: large.spares - large.need.spares + small.need.spares,
-    },
-    part,
-    line,
-    few,
-  )
+  // The larger run's lot and order would do.
+  spares = large.spares - large.need.spares + small.need.spares
+  mine = min(large.mine, small.need.placed + spares)
+  prove supplies(Purchase { ..large, need: small.need, mine, spares }, part, lots, line, few)
 }
 
 proof fn parts_cost_no_more(
@@ -77,17 +74,26 @@ proof fn parts_cost_no_more(
   large: Map<Text, Purchase>,
   many: Positive,
   parts: Map<Text, Part>,
+  have: Stock,
   line: AssemblyLine,
 ) {
-  require are_best_buys(small, parts, line, few),
-    are_best_buys(large, parts, line, many),
+  require are_best_buys(small, parts, have, line, few),
+    are_best_buys(large, parts, have, line, many),
     few <= many
   claim small.values().sum(exact_outlay) <= large.values().sum(exact_outlay)
 
   prove every at in 0..parts.size {
     exact_outlay(small.values()[at]) <= exact_outlay(large.values()[at])
   } by {
-    part_costs_no_more(small.values()[at], few, large.values()[at], many, parts.values()[at], line)
+    part_costs_no_more(
+      small.values()[at],
+      few,
+      large.values()[at],
+      many,
+      parts.values()[at],
+      lots_of(have, parts.keys()[at]),
+      line,
+    )
   }
 }
 

@@ -83,7 +83,9 @@ spec fn PartCosts.are_for(self, purchases: Map<Text, Purchase>) -> Bool {
 }
 
 spec fn pays_for_spares(purchase: Purchase) -> Bool {
-  purchase.need.placed + purchase.spares <= purchase.bought and rules.leftover_cost(purchase) >= 0
+  0 <= exact_used(purchase) - purchase.mine <= purchase.bought
+    and rules.leftover_cost(purchase) >= 0
+    and (purchase.offer is not none or purchase.cost == 0)
 }
 
 fn part_costs(purchases: Map<Text, Purchase>) -> PartCosts {
@@ -99,13 +101,17 @@ fn part_costs(purchases: Map<Text, Purchase>) -> PartCosts {
 
   var costs = PartCosts {}
   for _, purchase in purchases {
-    // Each share is the difference of two rounded costs, so the three add up to what's paid.
-    placed = extended(purchase.offer.each, purchase.need.placed)
-    with_spares = extended(purchase.offer.each, add(purchase.need.placed, purchase.spares))
+    costs.loading = add_money(costs.loading, purchase.loading)
+    offer = purchase.offer else continue
+
+    // The customer's own parts are placed first. Each share is the difference of two rounded costs,
+    // so the three add up to what's paid.
+    unmet = purchase.need.placed - purchase.mine
+    placed = extended(offer.each, max(unmet, 0))
+    with_spares = extended(offer.each, unmet + purchase.spares)
     costs.placed = add_money(costs.placed, placed)
     costs.spare = add_money(costs.spare, with_spares - placed)
     costs.leftover = add_money(costs.leftover, purchase.cost - with_spares)
-    costs.loading = add_money(costs.loading, purchase.loading)
   }
 
   costs

@@ -9,7 +9,7 @@ import ./numbers { Clearance, FeatureSize, Length, Money, Percent, Positive, Uni
 import ./panels { Layout, Outline, Panel }
 import ./pricing { Factory, Job, Plan, Rush, TestPrice }
 import ./purchasing { Need, Offer, Packaging, Purchase }
-import ./stock { Side, Stock, Tooling }
+import ./stock { Lots, Side, Stock, Tooling }
 
 // The numbers are small, so that ties, exact fits and refusals are all common.
 type Few = Int where 0 <= it <= 3
@@ -40,8 +40,10 @@ data PartSample {
 
 type Sides = top | bottom | both
 
-// There's a flag for each of the three classes on each of the two panels.
-data StockSample { tooling: [Bool; 6], stencils: [Side?; 2] }
+// There's a flag for each of the three classes on each of the two panels, and lots for each part.
+data StockSample { tooling: [Bool; 6], stencils: [Side?; 2], lots: [[LotSample?; 2]; 4] }
+
+data LotSample { is_reel: Bool, tens: Int where 0 <= it <= 40, ones: Int where 0 <= it <= 9 }
 
 data Sample {
   size: (Some, Some),
@@ -88,11 +90,19 @@ fn PartSample.part(self) -> Part {
   }
 }
 
-fn StockSample.stock(self) -> Stock {
+fn StockSample.stock(self, parts: Map<Text, Part>) -> Stock {
   var have = Stock { stencils: Set.of(@stencils.filter_map(side => side)) }
   for at, is_owned in @tooling {
     if is_owned {
       have.tooling.add(Tooling { class: "{at / 2}", panel: "{at % 2}" })
+    }
+  }
+
+  for at, lots in @lots {
+    if not parts.has("{at}") { continue }
+    for lot in lots.filter_map(lot => lot) {
+      have.parts.get_or_insert("{at}", Map())[if lot.is_reel { "1" } else { "0" }] =
+        lot.tens * 10 + lot.ones
     }
   }
 
@@ -116,7 +126,7 @@ fn Sample.job(self, quantities: List<Int>) -> Job {
     tests: Set.of(@wanted_tests.filter_map(at => Text("{try at}"))),
     rush: @wanted_rush.map(at => Text("{at}")),
     quantities: quantities.map(quantity => Positive(quantity)),
-    have: @have.map(sample => sample.stock()) else Stock {},
+    have: @have.map(sample => sample.stock(parts)) else Stock {},
   }
 }
 
@@ -231,29 +241,56 @@ fn tooling_charge(way: Fabrication) -> Money {
   if way.is_tooling_reused { 0 } else { way.price.tooling }
 }
 
-fn cheapest_order(part: Part, line: AssemblyLine, quantity: Int) -> Purchase {
+fn cheapest_order(part: Part, lots: Lots, line: AssemblyLine, quantity: Int) -> Purchase {
   package = line.packages[part.package]
   placed = (part.top + part.bottom) * quantity
   var spares: Int = package.minimum_spares
   while spares * 10_000 < placed * package.spare_percent.units { spares += 1 }
   loads = if package.mount == :surface { min(part.top, 1) + min(part.bottom, 1) } else { 0 }
-  orders = part.offers.map(offer => {
-    packaging = line.packagings[offer.packaging]
-    extra = spares + loads * packaging.lost
-    var bought = 0
-    while bought < offer.minimum or bought < placed + extra { bought += offer.multiple }
+  need = Need { placed, spares, loads }
 
-    Purchase {
-      need: Need { placed, spares, loads },
-      offer,
-      spares: extra,
-      bought,
-      cost: cost_of(bought, offer.each),
-      loading: packaging.loading * loads,
+  // The ways are listed in the order that settles a tie.
+  var ways = List<Purchase>()
+  for lot, held in lots {
+    way = loaded(need, [lot], line)
+    if held >= placed + way.spares {
+      ways.push(Purchase { ..way, lot, mine: placed + way.spares })
     }
-  })
+  }
 
-  orders.min_by(order => order.cost + order.loading) else panic("a part has an offer")
+  for offer in part.offers {
+    ways.push(ordered(loaded(need, [offer.packaging], line), offer))
+  }
+
+  for lot, held in lots {
+    for offer in part.offers {
+      way = loaded(need, [lot, offer.packaging], line)
+      ways.push(ordered(Purchase { ..way, lot, mine: held }, offer))
+    }
+  }
+
+  ways.min_by(way => way.cost + way.loading) else panic("a part has an offer")
+}
+
+fn loaded(need: Need, packagings: [Text], line: AssemblyLine) -> Purchase {
+  var way = Purchase { need, spares: need.spares }
+  for name in packagings {
+    for _ in 0..need.loads {
+      way.spares += line.packagings[name].lost
+      way.loading += line.packagings[name].loading
+    }
+  }
+
+  way
+}
+
+fn ordered(way: Purchase, offer: Offer) -> Purchase {
+  var bought = 0
+  while bought < offer.minimum or way.mine + bought < way.need.placed + way.spares {
+    bought += offer.multiple
+  }
+
+  Purchase { ..way, offer, bought, cost: cost_of(bought, offer.each) }
 }
 
 fn count_work(job: Job, line: AssemblyLine, mount: Mount) -> Work {
@@ -289,7 +326,12 @@ fn model_plan(job: Job, factory: Factory, quantity: Positive) -> Plan? {
     through_hole: count_work(job, line, :through_hole),
     reused_stencils: stencils_for(surface).count(side => job.have.stencils.has(side)),
     purchases: Map.of_pairs(
-      job.parts.map((name, part) => (name, cheapest_order(part, line, quantity)))
+      job.parts.map(
+        (name, part) => (
+          name,
+          cheapest_order(part, job.have.parts.get(name) else Map(), line, quantity),
+        )
+      )
     ),
   }
 }
@@ -299,8 +341,8 @@ fn model_items(plan: Plan, job: Job, factory: Factory) -> (List<Item>, List<Item
   line = factory.assembly
   orders = plan.purchases.values()
   loading = orders.sum(order => order.loading)
-  placed = orders.sum(order => cost_of(order.need.placed, order.offer.each))
-  needed = orders.sum(order => cost_of(order.need.placed + order.spares, order.offer.each))
+  placed = orders.sum(order => cost_after_mine(order.need.placed, order))
+  needed = orders.sum(order => cost_after_mine(order.need.placed + order.spares, order))
   bought = orders.sum(order => order.cost)
   new_stencils = stencils_for(plan.surface).count(side => not job.have.stencils.has(side))
   var one_time: List<Item> = [
@@ -341,6 +383,10 @@ fn sum_of(items: [Item]) -> Money { items.sum(each => each.amount) }
 
 fn cost_of(count: Int, price: UnitPrice) -> Money {
   Money.units(rounded_up(count * price.units, 1000))
+}
+
+fn cost_after_mine(count: Int, order: Purchase) -> Money {
+  cost_of(count - min(count, order.mine), order.offer?.each else 0)
 }
 
 fn surcharge(work: Money, rush: Rush) -> Money {

@@ -5,7 +5,7 @@ import ./assembly { AssemblyLine, Part, Work }
 import ./fabrication { BoardShop, PanelPrice, exact_cost }
 import ./numbers { Money }
 import ./panels { Panel }
-import ./purchasing { Need, Offer, Packaging, exact_outlay }
+import ./purchasing { Need, Offer, Packaging, Purchase, exact_outlay }
 import ./pricing { Factory, Job, Plan, Rush }
 
 pub const max_quantity = 10_000
@@ -81,6 +81,8 @@ pub spec fn need(counts: Need) -> Bool {
   counts.placed <= 100_000_000 and counts.spares <= 100_000_000 and counts.loads <= 2
 }
 
+pub spec fn purchase(order: Purchase) -> Bool { exact_outlay(order) <= max_part_cents }
+
 spec fn work(counts: Work) -> Bool {
   counts.sides <= 2 and counts.soldering.units <= max_parts * max_part_soldering
 }
@@ -92,5 +94,5 @@ pub spec fn plan(run: Plan) -> Bool {
     and work(run.through_hole)
     and run.reused_stencils <= run.surface.sides
     and run.purchases.size <= max_parts
-    and every _, purchase in run.purchases { exact_outlay(purchase) <= max_part_cents }
+    and every _, order in run.purchases { purchase(order) }
 }

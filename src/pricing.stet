@@ -12,7 +12,7 @@ import ./numbers {
   share, times,
 }
 import ./ordinary
-import ./purchasing { Purchase, exact_outlay }
+import ./purchasing { Purchase, exact_outlay, exact_used }
 import ./rules
 import ./stock { Stock }
 
@@ -24,6 +24,8 @@ pub data Job {
   quantities: Quantities,
   have: Stock = Stock {},  // Each quantity starts from all of this.
 }
+  where every name, _ in have.parts { parts.has(name) },
+    "has a lot of a part that isn't on the parts list"
 
 pub type Quantities = List<Positive> where it.size > 0, "needs at least one quantity"
 
@@ -77,6 +79,10 @@ fn Factory.check_names(self, have: Stock) {
     _ = listed(@fabrication.classes, :class, tooling.class)
     _ = listed(@fabrication.panels, :panel, tooling.panel)
   }
+
+  for _, lots in have.parts {
+    for packaging, _ in lots { _ = listed(@assembly.packagings, :packaging, packaging) }
+  }
 }
 
 pub fn quote_run(job: Job, factory: Factory, quantity: Positive) -> Quote {
@@ -104,7 +110,7 @@ pub fn quote_run(job: Job, factory: Factory, quantity: Positive) -> Quote {
     surface,
     through_hole: factory.assembly.work(job.parts, :through_hole),
     reused_stencils: surface.sides_among(job.have.stencils),
-    purchases: factory.assembly.buy_parts(job.parts, quantity),
+    purchases: factory.assembly.buy_parts(job.parts, job.have, quantity),
   }
 
   prove rules.is_planned(plan, job, factory)

@@ -1,10 +1,12 @@
-// Decides how many of a part to buy, and from which offer.
+// Decides how many of a part to take from which lot, and how many to buy from which offer.
 
+import json { Json }
 import ./lookup { Unlisted, listed }
 import ./numbers {
   Count, Money, Positive, TooLarge, UnitPrice, add, add_money, extended, product, times,
 }
 import ./ordinary
+import ./stock { Lots }
 
 // One way to buy a part. A price break is another offer, with a higher minimum.
 pub data Offer { packaging: Text, each: UnitPrice, minimum: Positive = 1, multiple: Positive = 1 }
@@ -18,28 +20,96 @@ pub data Packaging { loading: Money, lost: Count = 0 }
 // What a run needs of a part, however it's packaged.
 pub data Need { placed: Count, spares: Count, loads: Count }
 
+// How a run gets a part: from one of the customer's lots, from one offer, or from both.
 pub data Purchase {
   need: Need,
-  offer: Offer,
+  lot: Text? = none,  // This is the lot's packaging.
+  mine: Count = 0,    // This many are taken from the lot.
+  offer: Offer? = none,
   spares: Count,  // This adds the parts that are lost in loading to the need's spares.
-  bought: Count,
-  cost: Money,
-  loading: Money,
+  bought: Count = 0,
+  cost: Money = 0,
+  loading: Money = 0,
 }
 
-// Whether a purchase covers the run and its spares, on its offer's terms and at its price.
-pub spec fn covers(purchase: Purchase, need: Need, packagings: Map<Text, Packaging>) -> Bool {
-  offer = purchase.offer
-  packagings.get(offer.packaging) is some(packaging)
-    and purchase.need == need
-    and purchase.spares == need.spares + need.loads * packaging.lost
-    and purchase.bought >= need.placed + purchase.spares
+pub Purchase is Json { writes_null = true }
+
+// The parts that a run places, keeps as spares or loses.
+pub spec fn exact_used(purchase: Purchase) -> Int { purchase.need.placed + purchase.spares }
+
+// What it loses and what it costs to load a part from one packaging, if there is one.
+spec fn lost_from(name: Text?, need: Need, packagings: Map<Text, Packaging>) -> Int {
+  if name is some(key) and packagings.get(key) is some(packaging) {
+    need.loads * packaging.lost
+  } else {
+    0
+  }
+}
+
+spec fn loading_from(name: Text?, need: Need, packagings: Map<Text, Packaging>) -> Int {
+  if name is some(key) and packagings.get(key) is some(packaging) {
+    packaging.loading.units * need.loads
+  } else {
+    0
+  }
+}
+
+// Whether a purchase loads its lot and its offer, each in full, and counts the need's spares once.
+spec fn loads_both(purchase: Purchase, packagings: Map<Text, Packaging>) -> Bool {
+  Purchase { need, lot, offer, .. } = purchase
+  purchase.spares
+      == need.spares
+        + lost_from(lot, need, packagings)
+        + lost_from(offer?.packaging, need, packagings)
+    and purchase.loading.units
+      == loading_from(lot, need, packagings) + loading_from(offer?.packaging, need, packagings)
+}
+
+// Whether it takes no more from a lot than the lot holds, or than the run uses.
+spec fn fits_lot(purchase: Purchase, lots: Lots) -> Bool {
+  name = purchase.lot else return purchase.mine == 0
+  lots.get(name) is some(held) and purchase.mine <= held and purchase.mine <= exact_used(purchase)
+}
+
+// Whether what it buys is on its offer's terms and at its price.
+spec fn meets_offer(purchase: Purchase, packagings: Map<Text, Packaging>) -> Bool {
+  offer = purchase.offer else return purchase.bought == 0 and purchase.cost == 0
+  packagings.has(offer.packaging)
     and purchase.bought >= offer.minimum
     and purchase.bought % offer.multiple == 0
     and (purchase.cost.units - 1) * 1000
       < offer.each.units * purchase.bought
       <= purchase.cost.units * 1000
-    and purchase.loading.units == packaging.loading.units * need.loads
+}
+
+// Whether it has enough for the run and its spares, with what it takes from its lot.
+spec fn is_enough(purchase: Purchase, packagings: Map<Text, Packaging>) -> Bool {
+  loads_both(purchase, packagings)
+    and meets_offer(purchase, packagings)
+    and purchase.mine + purchase.bought >= exact_used(purchase)
+}
+
+// Whether a purchase covers a need, from one of these lots, one of these offers, or one of each.
+pub spec fn covers(
+  purchase: Purchase,
+  need: Need,
+  lots: Lots,
+  offers: [Offer],
+  packagings: Map<Text, Packaging>,
+) -> Bool {
+  purchase.need == need
+    and fits_lot(purchase, lots)
+    and (if purchase.offer is some(offer) { offers.has(offer) } else { purchase.lot is not none })
+    and is_enough(purchase, packagings)
+}
+
+// Whether it tops a lot up only after taking all of it.
+pub spec fn tops_up_whole_lot(purchase: Purchase, lots: Lots) -> Bool {
+  if purchase.lot is some(name) and purchase.offer is not none {
+    lots.get(name) == purchase.mine
+  } else {
+    true
+  }
 }
 
 pub spec fn exact_outlay(purchase: Purchase) -> Int { purchase.cost.units + purchase.loading.units }
@@ -58,30 +128,57 @@ fn Offer.smallest_order(self, wanted: Count) -> Count {
   product(max(wanted, @minimum).ceil_div(@multiple), @multiple)
 }
 
-fn Offer.purchase(self, need: Need, packagings: Map<Text, Packaging>) -> Purchase {
-  claim if succeeds { result.offer == self and covers(result, need, packagings) }
+// Takes all that the run can use of a lot, which may not be enough.
+fn from_lot(name: Str, held: Count, need: Need, packagings: Map<Text, Packaging>) -> Purchase {
+  packaging = listed(packagings, :packaging, name)
+  spares = add(need.spares, product(need.loads, packaging.lost))
+  mine = min(held, add(need.placed, spares))
+  Purchase { need, lot: name, mine, spares, loading: times(packaging.loading, need.loads) }
+}
+
+// Whether `start` has bought nothing yet, so that an offer can complete it.
+spec fn is_start(start: Purchase, packagings: Map<Text, Packaging>) -> Bool {
+  start.offer is none and loads_both(start, packagings) and start.mine <= exact_used(start)
+}
+
+// Whether a purchase has the same need and lot as `start`, and takes no more from that lot.
+spec fn follows(purchase: Purchase, start: Purchase) -> Bool {
+  purchase.need == start.need and purchase.lot == start.lot and purchase.mine <= start.mine
+}
+
+// Buys whatever `start` lacks.
+fn Offer.purchase(self, start: Purchase, packagings: Map<Text, Packaging>) -> Purchase {
+  proved require is_start(start, packagings)
+  claim if succeeds {
+    result.offer == self
+      and follows(result, start)
+      and result.mine == start.mine
+      and is_enough(result, packagings)
+  }
+
   claim if succeeds {
     every other: Purchase {
-      if other.offer == self and covers(other, need, packagings) {
+      if other.offer == self and follows(other, start) and is_enough(other, packagings) {
         exact_outlay(result) <= exact_outlay(other)
       }
     }
   }
 
-  claim if ordinary.offer(self) and ordinary.need(need) and ordinary.packagings(packagings) {
-    if succeeds { exact_outlay(result) <= ordinary.max_part_cents } else { never fails TooLarge }
+  claim if ordinary.offer(self) and ordinary.need(start.need) and ordinary.packagings(packagings) {
+    if succeeds { ordinary.purchase(result) } else { never fails TooLarge }
   }
 
+  need = start.need
   packaging = listed(packagings, :packaging, @packaging)
-  spares = add(need.spares, product(need.loads, packaging.lost))
-  bought = @smallest_order(add(need.placed, spares))
+  spares = add(start.spares, product(need.loads, packaging.lost))
+  bought = @smallest_order(add(need.placed, spares) - start.mine)
   Purchase {
-    need,
+    ..start,
     offer: self,
     spares,
     bought,
     cost: extended(@each, bought),
-    loading: times(packaging.loading, need.loads),
+    loading: add_money(start.loading, times(packaging.loading, need.loads)),
   }
 }
 
@@ -98,15 +195,81 @@ pub spec fn offers_lack(
     and not packagings.has(missing.name)
 }
 
-// Returns the purchase with the least cost of parts plus loading, and of those, the first offer's.
-pub fn cheapest_purchase(offers: Offers, need: Need, packagings: Map<Text, Packaging>) -> Purchase {
+pub spec fn lists_lots(lots: Lots, packagings: Map<Text, Packaging>) -> Bool {
+  every name, _ in lots { packagings.has(name) }
+}
+
+spec fn is_no_dearer(best: Purchase?, other: Purchase) -> Bool {
+  best is some(purchase) and exact_outlay(purchase) <= exact_outlay(other)
+}
+
+// The first wins a tie.
+fn cheaper(take first: Purchase?, take second: Purchase?) -> Purchase? {
+  if first is some(a) and second is some(b) and b.outlay() < a.outlay() { return second }
+  first else second
+}
+
+// Completes `start` from the offer with the least cost of parts plus loading, and of those, the
+// first.
+fn cheapest_order(offers: [Offer], start: Purchase, packagings: Map<Text, Packaging>) -> Purchase? {
+  proved require is_start(start, packagings)
+  claim if succeeds and result is some(best) {
+    best.offer is some(offer)
+      and offers.has(offer)
+      and follows(best, start)
+      and best.mine == start.mine
+      and is_enough(best, packagings)
+  }
+
+  claim if succeeds { (result is none) == offers.is_empty() }
   claim if succeeds {
-    offers.has(result.offer) and covers(result, need, packagings)
+    every other: Purchase {
+      if other.offer is some(offer)
+          and offers.has(offer)
+          and follows(other, start)
+          and is_enough(other, packagings) {
+        is_no_dearer(result, other)
+      }
+    }
+  }
+
+  claim if succeeds {
+    every offer in offers { packagings.has(offer.packaging) }
+  }
+
+  claim if fails Unlisted(missing) { offers_lack(offers, missing, packagings) }
+
+  claim if offers.all(ordinary.offer)
+      and ordinary.need(start.need)
+      and ordinary.packagings(packagings) {
+    if succeeds {
+      if result is some(best) { ordinary.purchase(best) }
+    } else {
+      never fails TooLarge
+    }
+  }
+
+  var best: Purchase? = none
+  for offer in offers { best = cheaper(best, offer.purchase(start, packagings)) }
+  best
+}
+
+// Returns the way with the least cost of parts plus loading. In a tie, a lot beats an offer, which
+// beats a top-up, and then the first lot wins, and then the first offer.
+pub fn cheapest_purchase(
+  lots: Lots,
+  offers: Offers,
+  need: Need,
+  packagings: Map<Text, Packaging>,
+) -> Purchase {
+  proved require lists_lots(lots, packagings)
+  claim if succeeds {
+    covers(result, need, lots, offers, packagings) and tops_up_whole_lot(result, lots)
   }
 
   claim if succeeds {
     every other: Purchase {
-      if offers.has(other.offer) and covers(other, need, packagings) {
+      if covers(other, need, lots, offers, packagings) {
         exact_outlay(result) <= exact_outlay(other)
       }
     }
@@ -119,14 +282,19 @@ pub fn cheapest_purchase(offers: Offers, need: Need, packagings: Map<Text, Packa
   claim if fails Unlisted(missing) { offers_lack(offers, missing, packagings) }
 
   claim if offers.all(ordinary.offer) and ordinary.need(need) and ordinary.packagings(packagings) {
-    if succeeds { exact_outlay(result) <= ordinary.max_part_cents } else { never fails TooLarge }
+    if succeeds { ordinary.purchase(result) } else { never fails TooLarge }
   }
 
-  var best = offers[0].purchase(need, packagings)
-  for at in 1..offers.size {
-    purchase = offers[at].purchase(need, packagings)
-    if purchase.outlay() < best.outlay() { best = purchase }
+  all_bought = cheapest_order(offers, Purchase { need, spares: need.spares }, packagings)
+  var all_mine: Purchase? = none, topped_up: Purchase? = none
+  for name, held in lots {
+    start = from_lot(name, held, need, packagings)
+    if start.mine == add(need.placed, start.spares) {
+      all_mine = cheaper(all_mine, start)
+    } else {
+      topped_up = cheaper(topped_up, cheapest_order(offers, start, packagings))
+    }
   }
 
-  best
+  cheaper(cheaper(all_mine, all_bought), topped_up) else panic("a part has an offer")
 }

@@ -13,7 +13,7 @@ const offers: Offers = [
 ]
 
 fn buy(placed: Count, loads: Count = 1) -> Purchase {
-  cheapest_purchase(offers, Need { placed, spares: 5, loads }, packagings)
+  cheapest_purchase(Map(), offers, Need { placed, spares: 5, loads }, packagings)
 }
 
 test "a small run buys the minimum, in whole packs" {
@@ -40,19 +40,30 @@ test "more are bought if that reaches a cheaper price break, but not for a tie" 
 
 test "loading counts in the choice of packaging" {
   // The tape would cost 9.00 against the reel's 10.00, but 2.00 more to load.
-  expect buy(165).offer.packaging == "reel"
-  expect buy(165, loads: 0).offer.packaging == "cut tape"
+  expect buy(165).offer?.packaging == "reel"
+  expect buy(165, loads: 0).offer?.packaging == "cut tape"
 }
 
 test "a fraction of a cent is rounded up" {
   cheap = Offer { packaging: "reel", each: 0.00001 }
-  expect cheap.purchase(Need { placed: 1000, spares: 0, loads: 0 }, packagings).cost == 0.01
-  expect cheap.purchase(Need { placed: 1000, spares: 1, loads: 0 }, packagings).cost == 0.02
+  expect cheapest_purchase(
+    Map(),
+    [cheap],
+    Need { placed: 1000, spares: 0, loads: 0 },
+    packagings,
+  ).cost == 0.01
+  expect cheapest_purchase(
+    Map(),
+    [cheap],
+    Need { placed: 1000, spares: 1, loads: 0 },
+    packagings,
+  ).cost == 0.02
 }
 
 test "an offer in unknown packaging is refused, even beside a good one" {
   misspelled = offers + [Offer { packaging: "rele", each: 0.001 }]
   expect cheapest_purchase(
+    Map(),
     misspelled,
     Need { placed: 1, spares: 0, loads: 1 },
     packagings,
@@ -60,3 +71,52 @@ test "an offer in unknown packaging is refused, even beside a good one" {
 }
 
 expect buy(Int.max_value()) fails TooLarge {}
+
+fn take_from(lots: [(Text, Count)], placed: Count, loads: Count = 1) -> Purchase {
+  cheapest_purchase(Map.of_pairs(lots), offers, Need { placed, spares: 5, loads }, packagings)
+}
+
+test "a lot is enough only with the parts that its loading loses" {
+  need = Need { placed: 60, spares: 5, loads: 2 }
+  expect take_from([("cut tape", 85)], 60, loads: 2)
+    == Purchase { need, lot: "cut tape", mine: 85, spares: 25, loading: 6 }
+  expect take_from([("cut tape", 84)], 60, loads: 2).bought > 0
+}
+
+test "a top-up is loaded twice, has one set of spares and meets its offer's terms" {
+  expect take_from([("reel", 290)], 290) == Purchase {
+    need: Need { placed: 290, spares: 5, loads: 1 },
+    lot: "reel",
+    mine: 290,
+    offer: offers[0],
+    spares: 15,
+    bought: 30,
+    cost: 3,
+    loading: 4,
+  }
+}
+
+test "in a tie, a lot beats an offer, which beats a top-up, and then the first listed wins" {
+  // Nothing is loaded, and everything is free.
+  free: Offers = [Offer { packaging: "reel", each: 0 }, Offer { packaging: "cut tape", each: 0 }]
+  need = Need { placed: 10, spares: 0, loads: 0 }
+  (tape, reel, lot) = each((10, 99, "cut tape"), (9, 10, "reel"), (9, 9, "neither"))
+  chosen =
+    cheapest_purchase(Map.of_pairs([("cut tape", tape), ("reel", reel)]), free, need, packagings)
+  expect (chosen.lot else "neither") == lot
+  expect chosen.offer == if lot == "neither" { free[0] } else { none }
+}
+
+test "of top-ups that tie, the first lot wins, and then the first offer" {
+  // The first lot needs the second offer, and the second lot could use either.
+  terms: Offers = [
+    Offer { packaging: "reel", each: 2 },
+    Offer { packaging: "reel", each: 1, minimum: 2 },
+  ]
+  need = Need { placed: 10, spares: 0, loads: 0 }
+  chosen = cheapest_purchase(Map.of_pairs([("cut tape", 8), ("reel", 9)]), terms, need, packagings)
+  expect (chosen.lot, chosen.offer) == ("cut tape", terms[1])
+  expect cheapest_purchase(Map.of_pairs([("reel", 9)]), terms, need, packagings).offer == terms[0]
+}
+
+expect take_from([("reel", Int.max_value())], 1).mine == 6

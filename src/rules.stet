@@ -13,9 +13,9 @@ import ./fabrication {
 import ./lookup { Unlisted }
 import ./numbers { Money, Percent, Positive, exact_percent, exact_price, is_nearest_share }
 import ./ordinary
-import ./purchasing { Purchase, exact_outlay }
+import ./purchasing { Purchase, exact_outlay, exact_used, lists_lots }
 import ./pricing { Factory, Job, Plan, Quote, Rush }
-import ./stock { Stock, Tooling }
+import ./stock { Lots, Stock, Tooling, lots_of }
 
 // What holds of every quote. Each cost is on its own line of the right bill, with no other lines.
 pub spec fn is_sound(run: Quote, job: Job, factory: Factory) -> Bool {
@@ -36,7 +36,7 @@ spec fn plan_of(run: Quote) -> Plan {
 // The bare boards and the parts are the cheapest that will do, and all the work is counted.
 pub spec fn is_planned(plan: Plan, job: Job, factory: Factory) -> Bool {
   is_cheapest(plan.fabrication, factory.fabrication, job.board, job.have.tooling, plan.quantity)
-    and are_best_buys(plan.purchases, job.parts, factory.assembly, plan.quantity)
+    and are_best_buys(plan.purchases, job.parts, job.have, factory.assembly, plan.quantity)
     and is_work(plan.surface, job.parts.values(), factory.assembly, :surface)
     and is_work(plan.through_hole, job.parts.values(), factory.assembly, :through_hole)
     and plan.reused_stencils == reusable_stencils(plan.surface, job.have)
@@ -118,12 +118,16 @@ pub spec fn making_lines(plan: Plan) -> [Line] {
   ]
 }
 
-pub spec fn placed_cost(purchase: Purchase) -> Int {
-  exact_price(purchase.offer.each, purchase.need.placed)
+// What it costs to have this many of a part. The customer's own count first, and are free.
+spec fn cost_of_first(count: Int, purchase: Purchase) -> Int {
+  offer = purchase.offer else return 0
+  if count <= purchase.mine { 0 } else { exact_price(offer.each, count - purchase.mine) }
 }
 
+pub spec fn placed_cost(purchase: Purchase) -> Int { cost_of_first(purchase.need.placed, purchase) }
+
 pub spec fn spare_cost(purchase: Purchase) -> Int {
-  exact_price(purchase.offer.each, purchase.need.placed + purchase.spares) - placed_cost(purchase)
+  cost_of_first(exact_used(purchase), purchase) - placed_cost(purchase)
 }
 
 pub spec fn leftover_cost(purchase: Purchase) -> Int {
@@ -168,7 +172,9 @@ pub spec fn stock_lacks(have: Stock, missing: Unlisted, factory: Factory) -> Boo
       and any tooling in have.tooling { tooling.class == missing.name }
     :panel => not shop.panels.has(missing.name)
       and any tooling in have.tooling { tooling.panel == missing.name }
-    :package | :packaging | :test | :rush => false
+    :packaging => not factory.assembly.packagings.has(missing.name)
+      and any _, lots in have.parts { lots.has(missing.name) }
+    :package | :test | :rush => false
   }
 }
 
@@ -182,9 +188,10 @@ pub spec fn is_all_listed(job: Job, factory: Factory) -> Bool {
 // Whether it lists every name in a stock.
 pub spec fn lists_stock(have: Stock, factory: Factory) -> Bool {
   shop = factory.fabrication
-  every tooling in have.tooling {
-    shop.classes.has(tooling.class) and shop.panels.has(tooling.panel)
-  }
+  (every _, lots in have.parts { lists_lots(lots, factory.assembly.packagings) })
+    and every tooling in have.tooling {
+      shop.classes.has(tooling.class) and shop.panels.has(tooling.panel)
+    }
 }
 
 // Whether it lists the job's tests and its rush.

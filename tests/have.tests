@@ -78,3 +78,46 @@ test "a stencil for a side with no surface parts saves nothing" {
   run = priced(job)[0]
   expect (run.reused_stencils, charged(run, :stencils)) == (0, 25)
 }
+
+fn part_lines(run: Quote) -> List<Money> {
+  [charged(run, :placed_parts), charged(run, :spare_parts), charged(run, :leftover_parts)]
+}
+
+fn mine_and_bought(runs: [Quote], part: Str) -> List<(Int, Int)> {
+  runs.map(run => (run.purchases[part].mine, run.purchases[part].bought))
+}
+
+test "a lot is used alone, topped up or left alone, whichever is cheapest" {
+  runs = having(`{"parts": {"Microcontroller": {"cut tape": 8}}}`)
+  expect totals(runs) == [596.79, 707.34, 2891.15]
+  expect mine_and_bought(runs, "Microcontroller") == [(8, 0), (8, 17), (0, 260)]
+
+  top_up = runs[1].purchases["Microcontroller"]
+  expect (top_up.lot, top_up.offer?.each) == ("cut tape", 4.1)
+  expect (top_up.spares, top_up.loading) == (5, 12)
+  expect part_lines(runs[1]) == [91.3, 25.99, 18.01]
+}
+
+test "my parts count first as parts on the boards, and then as spares" {
+  runs = having(`{"parts": {"Microcontroller": {"cut tape": 7}}}`)
+  expect (runs[0].total, mine_and_bought(runs, "Microcontroller")[0]) == (615.09, (7, 3))
+  expect part_lines(runs[0]) == [10.53, 17.79, 42.88]
+  expect charged(runs[0], :loading) == 33
+}
+
+test "a lot that's dearer to load than to buy is left alone" {
+  runs = having(`{"parts": {"100 nF capacitor": {"bulk": 500}}}`)
+  expect totals(runs) == usual_totals
+}
+
+test "a through-hole lot isn't loaded, and isn't used for a top-up that saves nothing" {
+  runs = having(`{"parts": {"Debug header": {"bulk": 3}}}`)
+  expect totals(runs) == [629.59, 714.79, 2888.05]
+  expect mine_and_bought(runs, "Debug header") == [(0, 20), (3, 20), (3, 250)]
+}
+
+test "a lot in unlisted packaging is refused, even if it's empty" {
+  expect having(
+    `{"parts": {"Humidity sensor": {"tube": ` + each("0", "17") + "}}}"
+  ) fails Unlisted { kind: :packaging, name: "tube" }
+}

@@ -73,9 +73,9 @@ fn purchase_table(quotes: [Quote]) -> Text {
         purchase.need.placed.with_commas(),
         purchase.spares.with_commas(),
         purchase.bought.with_commas(),
-        purchase.offer.each.text().with_commas(),
+        purchase.offer.map(offer => offer.each.text().with_commas()) else "",
         purchase.cost.text().with_commas(),
-        purchase.offer.packaging,
+        purchase.offer?.packaging else "",
       ])
     }
   }
