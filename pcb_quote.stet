@@ -3,7 +3,7 @@
 
 pub module
 
-import ./src/assembly
+import ./src/assembly { is_too_few }
 import ./src/bill
 import ./src/fabrication { can_make, explains, has_no_second_price }
 import ./src/lookup
@@ -59,6 +59,7 @@ pub type NoClass = fabrication.NoClass
 pub type Shortfall = fabrication.Shortfall
 pub type Unlisted = lookup.Unlisted
 pub type Kind = lookup.Kind
+pub type TooFew = assembly.TooFew
 pub type TooLarge = numbers.TooLarge
 
 // The kinds of number.
@@ -73,7 +74,8 @@ pub type UnitPrice = numbers.UnitPrice
 pub type Percent = numbers.Percent
 
 // Returns a quote for each of the job's quantities, in their order.
-pub fn quote(job: Job, factory: Factory) -> List<Quote> fails NoClass | Unlisted | TooLarge {
+pub fn quote(job: Job, factory: Factory) -> List<Quote>
+    fails NoClass | Unlisted | TooFew | TooLarge {
   claim never panics
   claim terminates
   claim if succeeds { result.size == job.quantities.size }
@@ -90,12 +92,18 @@ pub fn quote(job: Job, factory: Factory) -> List<Quote> fails NoClass | Unlisted
       and explains(refusal, factory.fabrication, job.board)
   }
 
+  claim if fails TooFew(refusal) {
+    job.quantities.has(refusal.boards)
+      and is_too_few(refusal, job.parts, job.have, factory.assembly)
+  }
+
   // A good job is always quoted, as long as its numbers are ordinary ones.
   claim if ordinary.job(job) and ordinary.factory(factory) { never fails TooLarge }
   claim if ordinary.job(job)
       and ordinary.factory(factory)
       and can_make(factory.fabrication, job.board)
-      and rules.is_all_listed(job, factory) {
+      and rules.is_all_listed(job, factory)
+      and rules.has_enough_parts(job, factory) {
     succeeds
   }
 

@@ -10,8 +10,23 @@ import ./purchasing {
 import ./stock { Lots, Side, Stock, lots_of }
 
 // `top` and `bottom` are how many go on that side of one board. Each pin makes one solder joint.
-pub data Part { package: Text, pins: Positive, top: Count = 0, bottom: Count = 0, offers: Offers }
-  where top > 0 or bottom > 0, "has to be placed on the top or the bottom"
+pub data Part {
+  package: Text,
+  pins: Positive,
+  top: Count = 0,
+  bottom: Count = 0,
+  offers: Offers = [],
+} where top > 0 or bottom > 0, "has to be placed on the top or the bottom"
+
+// A part has no offers, and no one lot of it covers a run.
+pub data TooFew { part: Text, boards: Positive }
+
+TooFew is Shown {
+  fn text(self) -> Text {
+    noun = if @boards == 1 { "board" } else { "boards" }
+    "\"{@part}\" has no offers, and no one lot of it is enough for {@boards} {noun}"
+  }
+}
 
 pub type Mount = surface | through_hole
 
@@ -167,6 +182,23 @@ pub spec fn is_best_buy(
     }
 }
 
+// Whether a part has no offers, and nothing that could be taken from one lot covers the run.
+pub spec fn runs_short(part: Part, lots: Lots, line: AssemblyLine, quantity: Int) -> Bool {
+  part.offers.is_empty()
+    and every other: Purchase { not supplies(other, part, lots, line, quantity) }
+}
+
+// Whether a refusal names a part that really runs short for that many boards.
+pub spec fn is_too_few(
+  refusal: TooFew,
+  parts: Map<Text, Part>,
+  have: Stock,
+  line: AssemblyLine,
+) -> Bool {
+  parts.get(refusal.part) is some(part)
+    and runs_short(part, lots_of(have, refusal.part), line, refusal.boards)
+}
+
 // Whether the purchases are the best buy of each part, in the parts' order, and nothing else.
 pub spec fn are_best_buys(
   purchases: Map<Text, Purchase>,
@@ -195,14 +227,25 @@ pub spec fn part_lacks(part: Part, missing: Unlisted, line: AssemblyLine) -> Boo
     or offers_lack(part.offers, missing, line.packagings)
 }
 
-fn AssemblyLine.buy_part(self, part: Part, lots: Lots, quantity: Positive) -> Purchase {
+fn AssemblyLine.buy_part(self, part: Part, lots: Lots, quantity: Positive) -> Purchase? {
   proved require lists_lots(lots, @packagings)
-  claim if succeeds { is_best_buy(result, part, lots, self, quantity) }
+  claim if succeeds {
+    if result is some(best) {
+      is_best_buy(best, part, lots, self, quantity)
+    } else {
+      runs_short(part, lots, self, quantity)
+    }
+  }
+
   claim if succeeds { is_listed(part, self) }
   claim if fails Unlisted(missing) { part_lacks(part, missing, self) }
 
   claim if ordinary.line(self) and ordinary.part(part) and quantity <= ordinary.max_quantity {
-    if succeeds { ordinary.purchase(result) } else { never fails TooLarge }
+    if succeeds {
+      if result is some(best) { ordinary.purchase(best) }
+    } else {
+      never fails TooLarge
+    }
   }
 
   need = part.need(listed(@packages, :package, part.package), quantity)
@@ -226,6 +269,10 @@ internal fn AssemblyLine.buy_parts(
     any _, part in parts { part_lacks(part, missing, self) }
   }
 
+  claim if fails TooFew(refusal) {
+    refusal.boards == quantity and is_too_few(refusal, parts, have, self)
+  }
+
   claim if ordinary.line(self) and ordinary.parts(parts) and quantity <= ordinary.max_quantity {
     if succeeds {
       every _, purchase in result { ordinary.purchase(purchase) }
@@ -235,6 +282,10 @@ internal fn AssemblyLine.buy_parts(
   }
 
   var purchases = Map<Text, Purchase>()
-  for name, part in parts { purchases[name] = @buy_part(part, have.lots(name), quantity) }
+  for name, part in parts {
+    purchases[name] = @buy_part(part, have.lots(name), quantity)
+      else fail TooFew { part: name, boards: quantity }
+  }
+
   purchases
 }

@@ -35,9 +35,9 @@ test "a side is set up only for the mounts that it has" {
 }
 
 test "spares are a percentage, rounded up, but no fewer than the minimum" {
-  expect line.buy_part(capacitor, Map(), 1).need == Need { placed: 10, spares: 5, loads: 2 }
-  expect line.buy_part(capacitor, Map(), 20).need.spares == 5
-  expect line.buy_part(capacitor, Map(), 21).need.spares == 6
+  expect line.buy_part(capacitor, Map(), 1)?.need == Need { placed: 10, spares: 5, loads: 2 }
+  expect line.buy_part(capacitor, Map(), 20)?.need.spares == 5
+  expect line.buy_part(capacitor, Map(), 21)?.need.spares == 6
 }
 
 test "a surface part is loaded once for each side, and a through-hole part never" {

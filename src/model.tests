@@ -2,7 +2,7 @@
 // divides, and it calls none of the library's functions.
 
 import ../pcb_quote { quote }
-import ./assembly { AssemblyLine, Mount, Package, Part, Work }
+import ./assembly { AssemblyLine, Mount, Package, Part, TooFew, Work }
 import ./bill { Charge, Item }
 import ./fabrication { Board, BoardShop, Class, Fabrication, Features, NoClass, PanelPrice }
 import ./numbers { Clearance, FeatureSize, Length, Money, Percent, Positive, UnitPrice }
@@ -241,7 +241,7 @@ fn tooling_charge(way: Fabrication) -> Money {
   if way.is_tooling_reused { 0 } else { way.price.tooling }
 }
 
-fn cheapest_order(part: Part, lots: Lots, line: AssemblyLine, quantity: Int) -> Purchase {
+fn cheapest_order(part: Part, lots: Lots, line: AssemblyLine, quantity: Int) -> Purchase? {
   package = line.packages[part.package]
   placed = (part.top + part.bottom) * quantity
   var spares: Int = package.minimum_spares
@@ -269,7 +269,7 @@ fn cheapest_order(part: Part, lots: Lots, line: AssemblyLine, quantity: Int) -> 
     }
   }
 
-  ways.min_by(way => way.cost + way.loading) else panic("a part has an offer")
+  ways.min_by(way => way.cost + way.loading)
 }
 
 fn loaded(need: Need, packagings: [Text], line: AssemblyLine) -> Purchase {
@@ -329,7 +329,8 @@ fn model_plan(job: Job, factory: Factory, quantity: Positive) -> Plan? {
       job.parts.map(
         (name, part) => (
           name,
-          cheapest_order(part, job.have.parts.get(name) else Map(), line, quantity),
+          cheapest_order(part, job.have.parts.get(name) else Map(), line, quantity)
+            else fail TooFew { part: name, boards: quantity },
         )
       )
     ),
@@ -398,11 +399,15 @@ type Huge = Int where 41 <= it <= 1_000_000_000
 
 const up_to_forty = List.filled_by(40, at => at + 1)
 
-test "quotes agree with the model" (sample: Sample, many: Many) {
-  job = sample.job(up_to_forty + [Int(many)])
-  factory = sample.factory()
-  runs = quote(job, factory) catch NoClass(_) {
-    expect model_plan(job, factory, 1) is none
+fn expect_as_modeled(job: Job, factory: Factory) {
+  runs = quote(job, factory) catch e {
+    match e {
+      NoClass(_) => expect model_plan(job, factory, 1) is none
+      TooFew(refusal) =>
+        expect model_plan(job, factory, refusal.boards) fails TooFew(same) and same == refusal
+      else => fail e
+    }
+
     return
   }
 
@@ -418,6 +423,18 @@ test "quotes agree with the model" (sample: Sample, many: Many) {
     expect (run.per_board.items, run.per_board.total) == (per_board, sum_of(per_board))
     expect run.total == sum_of(one_time + per_board)
     expect run.average.units == (2 * run.total.units + run.quantity) / (2 * run.quantity)
+  }
+}
+
+test "quotes agree with the model" (sample: Sample, many: Many) {
+  expect_as_modeled(sample.job(up_to_forty + [Int(many)]), sample.factory())
+}
+
+test "so do quotes and refusals when a part has no offers" (sample: Sample, scarce: Few) {
+  for quantity in up_to_forty {
+    var job = sample.job([quantity])
+    if edit job.parts.get("{scarce}") is some(part) { part.offers = [] }
+    expect_as_modeled(job, sample.factory())
   }
 }
 

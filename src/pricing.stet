@@ -3,7 +3,7 @@
 part itemize
 
 import json { Json }
-import ./assembly { AssemblyLine, Part, Work }
+import ./assembly { AssemblyLine, Part, TooFew, Work, is_too_few }
 import ./bill { Bill }
 import ./fabrication { Board, BoardShop, Fabrication, NoClass, can_make, explains }
 import ./lookup { Unlisted, listed }
@@ -95,6 +95,10 @@ pub fn quote_run(job: Job, factory: Factory, quantity: Positive) -> Quote {
   claim if fails NoClass(refusal) {
     not can_make(factory.fabrication, job.board)
       and explains(refusal, factory.fabrication, job.board)
+  }
+
+  claim if fails TooFew(refusal) {
+    refusal.boards == quantity and is_too_few(refusal, job.parts, job.have, factory.assembly)
   }
 
   spec is_ordinary =

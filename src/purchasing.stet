@@ -11,7 +11,7 @@ import ./stock { Lots }
 // One way to buy a part. A price break is another offer, with a higher minimum.
 pub data Offer { packaging: Text, each: UnitPrice, minimum: Positive = 1, multiple: Positive = 1 }
 
-pub type Offers = List<Offer> where it.size > 0, "needs at least one offer"
+pub type Offers = List<Offer>
 
 // What it costs to load a machine once from cut tape, a reel or a tray, and the parts that it
 // loses.
@@ -255,23 +255,23 @@ fn cheapest_order(offers: [Offer], start: Purchase, packagings: Map<Text, Packag
 }
 
 // Returns the way with the least cost of parts plus loading. In a tie, a lot beats an offer, which
-// beats a top-up, and then the first lot wins, and then the first offer.
+// beats a top-up, and then the first lot wins, and then the first offer. Returns none if
+// there are no offers, and no one lot is enough.
 pub fn cheapest_purchase(
   lots: Lots,
   offers: Offers,
   need: Need,
   packagings: Map<Text, Packaging>,
-) -> Purchase {
+) -> Purchase? {
   proved require lists_lots(lots, packagings)
-  claim if succeeds {
-    covers(result, need, lots, offers, packagings) and tops_up_whole_lot(result, lots)
+  claim if succeeds and result is some(best) {
+    covers(best, need, lots, offers, packagings) and tops_up_whole_lot(best, lots)
   }
 
+  claim if succeeds and result is none { offers.is_empty() }
   claim if succeeds {
     every other: Purchase {
-      if covers(other, need, lots, offers, packagings) {
-        exact_outlay(result) <= exact_outlay(other)
-      }
+      if covers(other, need, lots, offers, packagings) { is_no_dearer(result, other) }
     }
   }
 
@@ -282,7 +282,11 @@ pub fn cheapest_purchase(
   claim if fails Unlisted(missing) { offers_lack(offers, missing, packagings) }
 
   claim if offers.all(ordinary.offer) and ordinary.need(need) and ordinary.packagings(packagings) {
-    if succeeds { ordinary.purchase(result) } else { never fails TooLarge }
+    if succeeds {
+      if result is some(best) { ordinary.purchase(best) }
+    } else {
+      never fails TooLarge
+    }
   }
 
   all_bought = cheapest_order(offers, Purchase { need, spares: need.spares }, packagings)
@@ -296,5 +300,5 @@ pub fn cheapest_purchase(
     }
   }
 
-  cheaper(cheaper(all_mine, all_bought), topped_up) else panic("a part has an offer")
+  cheaper(cheaper(all_mine, all_bought), topped_up)
 }

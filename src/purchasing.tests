@@ -12,8 +12,12 @@ const offers: Offers = [
   Offer { packaging: "reel", each: 0.01, minimum: 1000, multiple: 1000 },
 ]
 
+fn best(lots: Lots, terms: Offers, need: Need) -> Purchase {
+  cheapest_purchase(lots, terms, need, packagings) else panic("a part with offers can be bought")
+}
+
 fn buy(placed: Count, loads: Count = 1) -> Purchase {
-  cheapest_purchase(Map(), offers, Need { placed, spares: 5, loads }, packagings)
+  best(Map(), offers, Need { placed, spares: 5, loads })
 }
 
 test "a small run buys the minimum, in whole packs" {
@@ -46,34 +50,22 @@ test "loading counts in the choice of packaging" {
 
 test "a fraction of a cent is rounded up" {
   cheap = Offer { packaging: "reel", each: 0.00001 }
-  expect cheapest_purchase(
-    Map(),
-    [cheap],
-    Need { placed: 1000, spares: 0, loads: 0 },
-    packagings,
-  ).cost == 0.01
-  expect cheapest_purchase(
-    Map(),
-    [cheap],
-    Need { placed: 1000, spares: 1, loads: 0 },
-    packagings,
-  ).cost == 0.02
+  expect best(Map(), [cheap], Need { placed: 1000, spares: 0, loads: 0 }).cost == 0.01
+  expect best(Map(), [cheap], Need { placed: 1000, spares: 1, loads: 0 }).cost == 0.02
 }
 
 test "an offer in unknown packaging is refused, even beside a good one" {
   misspelled = offers + [Offer { packaging: "rele", each: 0.001 }]
-  expect cheapest_purchase(
-    Map(),
-    misspelled,
-    Need { placed: 1, spares: 0, loads: 1 },
-    packagings,
-  ) fails Unlisted { kind: :packaging, name: "rele" }
+  expect best(Map(), misspelled, Need { placed: 1, spares: 0, loads: 1 }) fails Unlisted {
+    kind: :packaging,
+    name: "rele",
+  }
 }
 
 expect buy(Int.max_value()) fails TooLarge {}
 
 fn take_from(lots: [(Text, Count)], placed: Count, loads: Count = 1) -> Purchase {
-  cheapest_purchase(Map.of_pairs(lots), offers, Need { placed, spares: 5, loads }, packagings)
+  best(Map.of_pairs(lots), offers, Need { placed, spares: 5, loads })
 }
 
 test "a lot is enough only with the parts that its loading loses" {
@@ -101,8 +93,7 @@ test "in a tie, a lot beats an offer, which beats a top-up, and then the first l
   free: Offers = [Offer { packaging: "reel", each: 0 }, Offer { packaging: "cut tape", each: 0 }]
   need = Need { placed: 10, spares: 0, loads: 0 }
   (tape, reel, lot) = each((10, 99, "cut tape"), (9, 10, "reel"), (9, 9, "neither"))
-  chosen =
-    cheapest_purchase(Map.of_pairs([("cut tape", tape), ("reel", reel)]), free, need, packagings)
+  chosen = best(Map.of_pairs([("cut tape", tape), ("reel", reel)]), free, need)
   expect (chosen.lot else "neither") == lot
   expect chosen.offer == if lot == "neither" { free[0] } else { none }
 }
@@ -114,9 +105,15 @@ test "of top-ups that tie, the first lot wins, and then the first offer" {
     Offer { packaging: "reel", each: 1, minimum: 2 },
   ]
   need = Need { placed: 10, spares: 0, loads: 0 }
-  chosen = cheapest_purchase(Map.of_pairs([("cut tape", 8), ("reel", 9)]), terms, need, packagings)
+  chosen = best(Map.of_pairs([("cut tape", 8), ("reel", 9)]), terms, need)
   expect (chosen.lot, chosen.offer) == ("cut tape", terms[1])
-  expect cheapest_purchase(Map.of_pairs([("reel", 9)]), terms, need, packagings).offer == terms[0]
+  expect best(Map.of_pairs([("reel", 9)]), terms, need).offer == terms[0]
 }
 
 expect take_from([("reel", Int.max_value())], 1).mine == 6
+
+test "with no offers, two lots are never combined" {
+  lots: Lots = Map.of_pairs([("cut tape", 9), ("reel", 9)])
+  expect cheapest_purchase(lots, [], Need { placed: 9, spares: 0, loads: 0 }, packagings)?.mine == 9
+  expect cheapest_purchase(lots, [], Need { placed: 10, spares: 0, loads: 0 }, packagings) is none
+}

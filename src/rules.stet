@@ -4,7 +4,8 @@
 part fewer_boards, total_fits
 
 import ./assembly {
-  AssemblyLine, Part, Work, are_best_buys, is_best_buy, is_listed, is_work, part_lacks, supplies,
+  AssemblyLine, Part, Work, are_best_buys, is_best_buy, is_listed, is_work, part_lacks, runs_short,
+  supplies,
 }
 import ./bill { Charge, Line }
 import ./fabrication {
@@ -151,6 +152,16 @@ pub spec fn test_cost(name: Text, factory: Factory, quantity: Int) -> Int {
 }
 
 spec fn rush_of(job: Job, factory: Factory) -> Rush? { factory.rushes.get(try job.rush) }
+
+// Whether each part has an offer, or else a lot that covers the run, at each of the job's
+// quantities.
+pub spec fn has_enough_parts(job: Job, factory: Factory) -> Bool {
+  every quantity in job.quantities {
+    every name, part in job.parts {
+      not runs_short(part, lots_of(job.have, name), factory.assembly, quantity)
+    }
+  }
+}
 
 // Whether the job really uses a name that the factory doesn't list.
 pub spec fn is_missing(missing: Unlisted, job: Job, factory: Factory) -> Bool {

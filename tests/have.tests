@@ -1,7 +1,7 @@
 // Quotes the example job for a customer who already has tooling, stencils or parts.
 
 import json
-import pcb_quote { Charge, Factory, Job, Money, Quote, Stock, Unlisted, quote }
+import pcb_quote { Charge, Factory, Job, Money, Quantities, Quote, Stock, TooFew, Unlisted, quote }
 
 const job_bytes: [u8] = embed "../examples/job.json"
 const factory_bytes: [u8] = embed "../examples/factory.json"
@@ -120,4 +120,17 @@ test "a lot in unlisted packaging is refused, even if it's empty" {
   expect having(
     `{"parts": {"Humidity sensor": {"tube": ` + each("0", "17") + "}}}"
   ) fails Unlisted { kind: :packaging, name: "tube" }
+}
+
+// The example, for a customer who supplies the microcontrollers.
+fn scarce(quantities: Quantities) -> Job {
+  var job = example(`{"parts": {"Microcontroller": {"cut tape": 7, "tray": 6}}}`)
+  job.parts["Microcontroller"].offers = []
+  Job { ..job, quantities }
+}
+
+test "a part with no offers comes from the one lot that covers the run" {
+  run = priced(scarce([5]))[0]
+  expect (run.purchases["Microcontroller"].lot, run.total) == ("tray", 594.79)
+  expect priced(scarce([5, 6])) fails TooFew { part: "Microcontroller", boards: 6 }
 }

@@ -112,6 +112,15 @@ test "a job that the factory can't quote exits with 1" with scenarios {
   expect run_changed(from, to) == refused(1, message)
 }
 
+test "a part with no offers and too few in stock exits with 1" with scenarios {
+  offers = `"offers": [{ "packaging": "bulk", "each": 0.31, "minimum": 20, "multiple": 10 }]`
+  job = job_bytes
+    .replace(",\n      " + offers, each("", `, "offers": []`))
+    .replace(`"rush"`, `"have": {"parts": {"Debug header": {"bulk": 20}}}, "rush"`)
+  expect run_files(job, factory_bytes)
+    == refused(1, `"Debug header" has no offers, and no one lot of it is enough for 20 boards`)
+}
+
 test "a mistake in a file exits with 2, and says where it is" with scenarios {
   (from, to, message) = each(
     (`"width": 52`, `"width": 0`, `job: "board.size.width": must be more than 0`),
