@@ -25,7 +25,7 @@ pub data Job {
   have: Stock = Stock {},  // Each quantity starts from all of this.
 }
   where every name, _ in have.parts { parts.has(name) },
-    "has a lot of a part that isn't on the parts list"
+    "has a part in \"have\" that isn't on the parts list"
 
 pub type Quantities = List<Positive> where it.size > 0, "needs at least one quantity"
 

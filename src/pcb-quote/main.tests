@@ -22,6 +22,10 @@ fn run_files(job: [u8], factory: [u8], arguments: Str = "job factory") -> Comman
   outcome
 }
 
+fn run_having(have: Str, arguments: Str = "job factory") -> CommandResult {
+  run_files(job_bytes.replace(`"rush"`, `"have": ` + have + `, "rush"`), factory_bytes, arguments)
+}
+
 fn refused(exit_code: u8, message: Str) -> CommandResult {
   CommandResult { exit_code, stderr: "pcb-quote: {message}\n" }
 }
@@ -202,6 +206,52 @@ test "a mistake inside an entry gives the entry's name" with scenarios {
     ),
   )
   expect run_changed(from, to) == refused(2, message)
+}
+
+test "a mistake in what I have exits with 2, and names any part at fault" with scenarios {
+  sensor = `have: part "Humidity sensor"`
+  (have, message) = each(
+    (
+      `{"parts": {"Humidity senser": {"cut tape": 17}}}`,
+      `have: part "Humidity senser": line 37: isn't on the parts list`,
+    ),
+    (
+      `{"parts": {"Debug h\u0065ader": {}, "R\u0031": {}}}`,
+      `have: part "R\u0031": line 37: isn't on the parts list`,
+    ),
+    (
+      `{"parts": {"Humidity sensor": {"cut tape": -1}}}`,
+      sensor + `, field "cut tape": line 37: must be at least 0`,
+    ),
+    (
+      `{"parts": {"Humidity sensor": {"tray": 1.5}}}`,
+      sensor + `, field "tray": line 37: must be a whole number`,
+    ),
+    (
+      `{"parts": {"Humidity sensor": {"tray": 1, "tray": 1}}}`,
+      sensor + `, field "tray": line 37: appears twice`,
+    ),
+    (
+      `{"parts": {"Humidity sensor": {}, "Humidity sensor": {}}}`,
+      sensor + ": line 37: appears twice",
+    ),
+    (`{"stencils": ["top", "top"]}`, `"have.stencils[1]": appears twice`),
+    (`{"stencils": ["left"]}`, `"have.stencils[0]": must be top or bottom`),
+    (
+      `{"tooling": [{"class": "a", "panel": "b"}, {"panel": "b", "class": "a"}]}`,
+      `"have.tooling[1]": appears twice`,
+    ),
+  )
+  expect run_having(have) == refused(2, "job: {message}")
+}
+
+test "a name in what I have that the factory doesn't list exits with 1" with scenarios {
+  (have, message) = each(
+    (`{"parts": {"Humidity sensor": {"tube": 17}}}`, `packaging called "tube"`),
+    (`{"tooling": [{"class": "premium", "panel": "quarter"}]}`, `class called "premium"`),
+    (`{"tooling": [{"class": "standard", "panel": "half"}]}`, `panel called "half"`),
+  )
+  expect run_having(have) == refused(1, "the factory lists no {message}")
 }
 
 test "a price on a misspelled panel gives its class and the panel" with scenarios {

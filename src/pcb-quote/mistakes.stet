@@ -3,11 +3,12 @@
 
 import json
 import ../fabrication { PanelPrice, find_second_price }
-import ./spans { Span, members, trail_to }
+import ./spans { Span, members, top_start, trail_to }
 
 // What a table's entries are called, by the table's path in either file.
 table entry_kind(path: Str) -> Str? {
   "parts"               => "part"
+  "have.parts"          => "have: part"
   "fabrication.panels"  => "panel"
   "fabrication.classes" => "class"
   "assembly.packages"   => "package"
@@ -23,7 +24,7 @@ data Mistake { offset: Size, reason: Text, missing_field: Text? = none }
 // `error` has to come from decoding `source`.
 pub fn describe(error: json.Error, source: [u8]) -> Text {
   mistake = mistake_of(error, source) else return "{error}"
-  exact = if error.cause == :invalid { broken_price(source, mistake.offset) } else { none }
+  exact = if error.cause == :invalid { broken_rule(source, mistake.offset) } else { none }
   (exact else mistake).in_entry(source) else "{error}"
 }
 
@@ -36,15 +37,26 @@ fn mistake_of(error: json.Error, source: [u8]) -> Mistake? {
   Mistake { offset: try error.offset, reason: "{error.reason}", missing_field }
 }
 
-// A rule about prices refuses a whole table, in fixed words. If the value at `offset` is such a
-// table, this finds a price that breaks the rule.
-fn broken_price(source: [u8], offset: Size) -> Mistake? {
+// A rule about prices or lots refuses a whole table or job, in fixed words. If the value at
+// `offset` is one of those, this finds a price or a part that breaks the rule.
+fn broken_rule(source: [u8], offset: Size) -> Mistake? {
   trail = trail_to(source, offset)
   match trail.map(span => span.name() else "") {
+    [] => stray_part(source)
     ["fabrication"] => unlisted_panel(trail[0], source)
     ["fabrication", "classes", _, "prices"] => second_price(trail[3], source)
     else => none
   }
+}
+
+fn stray_part(source: [u8]) -> Mistake? {
+  job = members(source, top_start(source))
+  have = try job.first_where(field => field.name() == "have")
+  parts = try job.first_where(field => field.name() == "parts")
+  listed = Set.of(members(source, parts.start).map(part => part.name()))
+  mine = members(source, (try have.get("parts", source)).start)
+  stray = try mine.first_where(part => not listed.has(part.name()))
+  Mistake { offset: stray.start, reason: "isn't on the parts list" }
 }
 
 fn second_price(list: Span, source: [u8]) -> Mistake? {

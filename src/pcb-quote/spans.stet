@@ -17,11 +17,16 @@ pub type Step = name(Text) | index(Size)
 // One value, with the step that leads to it from its parent, and its byte offsets in the file.
 pub data Span { step: Step, start: Size, end: Size }
 
+// Returns where the file's top value starts.
+pub fn top_start(source: [u8]) -> Size {
+  source.skip(if source.starts_with(order_mark) { order_mark.size } else { 0 }, blanks)
+}
+
 // Returns the values that hold an offset, outermost first, leaving out the file's top value. A name
 // counts as part of its value.
 pub fn trail_to(source: [u8], offset: Size) -> List<Span> {
   var trail = List<Span>()
-  var start = source.skip(if source.starts_with(order_mark) { order_mark.size } else { 0 }, blanks)
+  var start = top_start(source)
   while start < offset {
     inner = members(source, start).first_where(span => offset < span.end) else break
     start = inner.start
