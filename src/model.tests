@@ -1,6 +1,7 @@
 // Compares whole quotes with a slow model of the pricing rules. It counts up where the library
 // divides, and it calls none of the library's functions.
 
+import json
 import ../pcb_quote { quote }
 import ./assembly { AssemblyLine, Mount, Package, Part, TooFew, Work }
 import ./bill { Charge, Item }
@@ -337,6 +338,33 @@ fn model_plan(job: Job, factory: Factory, quantity: Positive) -> Plan? {
   }
 }
 
+fn model_after(plan: Plan, have: Stock) -> Stock {
+  made = Tooling { class: plan.fabrication.class, panel: plan.fabrication.price.panel }
+  var after = Stock {
+    tooling: Set.of(have.tooling.keys() + [made]),
+    stencils: Set.of(have.stencils.keys() + stencils_for(plan.surface)),
+  }
+
+  for name, order in plan.purchases {
+    var lots = have.parts.get(name) else Map(), wanted = order.need.placed + order.spares
+    if order.lot is some(lot) {
+      taken = min(lots[lot], wanted)
+      lots[lot] -= taken
+      wanted -= taken
+    }
+
+    if order.offer is some(offer) {
+      lots.get_or_insert(offer.packaging, 0) += order.bought - wanted
+    }
+
+    for lot, held in lots {
+      if held != 0 { after.parts.get_or_insert(name, Map())[lot] = held }
+    }
+  }
+
+  after
+}
+
 // Returns the items of the one-time bill and of the per-board bill.
 fn model_items(plan: Plan, job: Job, factory: Factory) -> (List<Item>, List<Item>) {
   line = factory.assembly
@@ -418,6 +446,9 @@ fn expect_as_modeled(job: Job, factory: Factory) {
     expect run.reused_stencils == plan.reused_stencils
     expect run.purchases == plan.purchases
 
+    // The order of the lots settles the next job's ties, and == would ignore it.
+    expect json.encode(run.after) == json.encode(model_after(plan, job.have))
+
     (one_time, per_board) = model_items(plan, job, factory)
     expect (run.one_time.items, run.one_time.total) == (one_time, sum_of(one_time))
     expect (run.per_board.items, run.per_board.total) == (per_board, sum_of(per_board))
@@ -448,4 +479,39 @@ test "a job's bills have the same charges at every quantity" (sample: Sample) {
   runs = quote(sample.job([1, 1000]), sample.factory()) catch NoClass(_) { return }
   charges = runs.map(run => (run.one_time.items + run.per_board.items).map(item => item.charge))
   expect charges[0] == charges[1]
+}
+
+fn count_of(part: Str, have: Stock) -> Int { have.parts.get(part)?.values().sum() else 0 }
+
+test "no part appears or vanishes, from one run to the next" (sample: Sample, runs: [Some; 4]) {
+  var job = sample.job([1])
+  for quantity in runs {
+    job.quantities = [quantity]
+    run = (quote(job, sample.factory()) catch NoClass(_) { return })[0]
+    for name, order in run.purchases {
+      expect count_of(name, job.have) + order.bought
+        == order.need.placed + order.spares + count_of(name, run.after)
+      expect order.mine <= if order.lot is some(lot) { job.have.parts[name][lot] } else { 0 }
+    }
+
+    job.have = json.decode_strict<Stock>(json.encode(run.after))
+  }
+}
+
+test "having more never raises a total" (sample: Sample, gift: StockSample) {
+  job = sample.job(up_to_forty)
+  extra = gift.stock(job.parts)
+  var more = copy job.have
+  more.tooling.add_all(extra.tooling)
+  more.stencils.add_all(extra.stencils)
+  for name, lots in extra.parts {
+    for lot, held in lots {
+      more.parts.get_or_insert(name, Map()).get_or_insert(lot, 0) += held
+    }
+  }
+
+  runs = quote(job, sample.factory()) catch NoClass(_) { return }
+  for at, run in quote(Job { ..job, have: more }, sample.factory()) {
+    expect run.total <= runs[at].total
+  }
 }

@@ -3,6 +3,7 @@
 part itemize
 
 import json { Json }
+import ./after { stock_after }
 import ./assembly { AssemblyLine, Part, TooFew, Work, is_too_few }
 import ./bill { Bill }
 import ./fabrication { Board, BoardShop, Fabrication, NoClass, can_make, explains }
@@ -54,6 +55,7 @@ pub data Quote {
   per_board: Bill,
   total: Money,
   average: Money,  // This is the total for each board, to the nearest cent.
+  after: Stock,    // This can be the next job's `have`.
 }
 
 pub Job is Json
@@ -122,6 +124,7 @@ pub fn quote_run(job: Job, factory: Factory, quantity: Positive) -> Quote {
   Bills { one_time, per_board } = plan.itemize(job, factory)
   proof sum_join(one_time.items, per_board.items, item => item.amount.units)
   total = add_money(one_time.total, per_board.total)
+  after = stock_after(job.have, plan)
   Quote {
     quantity,
     fabrication: plan.fabrication,
@@ -133,5 +136,6 @@ pub fn quote_run(job: Job, factory: Factory, quantity: Positive) -> Quote {
     per_board,
     total,
     average: share(total, quantity),
+    after,
   }
 }

@@ -19,6 +19,9 @@ fn having(have: Str) -> List<Quote> { priced(example(have)) }
 
 fn totals(runs: [Quote]) -> List<Money> { runs.map(run => run.total) }
 
+// Returns what's left of a part as JSON, which shows the order of its lots.
+fn left(run: Quote, part: Str) -> Text { json.encode(run.after.parts.get(part)) }
+
 fn charged(run: Quote, charge: Charge) -> Money {
   (run.one_time.items + run.per_board.items).first_where(item => item.charge == charge)?.amount
     else panic("every quote has this charge")
@@ -91,6 +94,7 @@ test "a lot is used alone, topped up or left alone, whichever is cheapest" {
   runs = having(`{"parts": {"Microcontroller": {"cut tape": 8}}}`)
   expect totals(runs) == [596.79, 707.34, 2891.15]
   expect mine_and_bought(runs, "Microcontroller") == [(8, 0), (8, 17), (0, 260)]
+  expect left(runs[2], "Microcontroller") == `{"cut tape":8,"tray":7}`
 
   top_up = runs[1].purchases["Microcontroller"]
   expect (top_up.lot, top_up.offer?.each) == ("cut tape", 4.1)
@@ -108,12 +112,14 @@ test "my parts count first as parts on the boards, and then as spares" {
 test "a lot that's dearer to load than to buy is left alone" {
   runs = having(`{"parts": {"100 nF capacitor": {"bulk": 500}}}`)
   expect totals(runs) == usual_totals
+  expect runs.all(run => run.after.parts["100 nF capacitor"]["bulk"] == 500)
 }
 
 test "a through-hole lot isn't loaded, and isn't used for a top-up that saves nothing" {
   runs = having(`{"parts": {"Debug header": {"bulk": 3}}}`)
   expect totals(runs) == [629.59, 714.79, 2888.05]
   expect mine_and_bought(runs, "Debug header") == [(0, 20), (3, 20), (3, 250)]
+  expect left(runs[0], "Debug header") == `{"bulk":17}`
 }
 
 test "a lot in unlisted packaging is refused, even if it's empty" {
@@ -132,5 +138,51 @@ fn scarce(quantities: Quantities) -> Job {
 test "a part with no offers comes from the one lot that covers the run" {
   run = priced(scarce([5]))[0]
   expect (run.purchases["Microcontroller"].lot, run.total) == ("tray", 594.79)
+  expect left(run, "Microcontroller") == `{"cut tape":7}`
   expect priced(scarce([5, 6])) fails TooFew { part: "Microcontroller", boards: 6 }
+}
+
+const after_five =
+  `{"tooling":[{"class":"standard","panel":"quarter"}],"stencils":["top","bottom"],`
+    + `"parts":{"Humidity sensor":{"cut tape":17},"100 nF capacitor":{"cut tape":6},`
+    + `"10 k resistor":{"reel":9940},"Debug header":{"bulk":14}}}`
+
+test "a first run leaves its tooling, its stencils and its leftover parts" {
+  runs = priced(json.decode_strict<Job>(job_bytes))
+  expect totals(runs) == usual_totals
+  expect json.encode(runs[0].after) == after_five
+}
+
+test "a second run starts from what the first left, at each quantity" {
+  runs = having(after_five)
+  expect totals(runs) == [410.89, 542.79, 2717.65]
+  expect runs.all(run => run.fabrication.class == "standard")
+  expect json.encode(runs[2].after.parts)
+    == `{"Microcontroller":{"tray":7},"100 nF capacitor":{"cut tape":6,"reel":6305},`
+      + `"10 k resistor":{"reel":8355},"Debug header":{"bulk":1}}`
+}
+
+test "tooling that isn't used is kept, with the run's own" {
+  runs = having(`{"tooling": [{"class": "economy", "panel": "quarter"}]}`)
+  expect runs.map(run => run.after.tooling.map(made => "{made.class} {made.panel}").join(", ")) == [
+    "economy quarter, standard quarter",
+    "economy quarter, standard quarter",
+    "economy quarter, advanced full",
+  ]
+}
+
+test "what I'll have has all three fields, even for bare boards" {
+  run = priced(Job { ..example("\{}"), parts: Map() })[0]
+  expect json.encode(run.after)
+    == `{"tooling":[{"class":"standard","panel":"quarter"}],"stencils":[],"parts":{}}`
+}
+
+test "leftovers take the place of an empty lot, and other empty lots are left out" {
+  runs = having(`{"parts": {"10 k resistor": {"tray": 0, "reel": 0, "bulk": 1}}}`)
+  expect left(runs[0], "10 k resistor") == `{"reel":9940,"bulk":1}`
+}
+
+test "the largest lot is counted exactly" {
+  runs = having(`{"parts": {"Debug header": {"bulk": 9223372036854775807}}}`)
+  expect left(runs[0], "Debug header") == `{"bulk":9223372036854775801}`
 }
