@@ -7,6 +7,8 @@ Boards                                          5             20              25
   Through-hole joints on a board                6              6                6
   Surface-mount setups                          2              2                2
   Through-hole setups                           1              1                1
+  Tooling reused                               no             no               no
+  Stencils reused                               0              0                0
 
 One-time costs
   Board tooling                             90.00          90.00           210.00
@@ -35,19 +37,19 @@ Total                                      629.59         717.89         2,891.1
 Cost of each board                         125.92          35.89            11.56
   of which one-time                         90.75          22.69             2.34
 
-Part              Boards  Placed  Spare  Bought     Each    Cost  Packaging
-Microcontroller        5       5      3       8  4.10000   32.80  cut tape
-                      20      20      3      25  3.45000   86.25  cut tape
-                     250     250      3     260  2.80000  728.00  tray
-Humidity sensor        5       5      3      25  1.62000   40.50  cut tape
-                      20      20      3      25  1.62000   40.50  cut tape
-                     250     250      5     255  1.62000  413.10  cut tape
-100 nF capacitor       5      70     24     100  0.01200    1.20  cut tape
-                      20     280     24     400  0.01200    4.80  cut tape
-                     250   3,500    195  10,000  0.00190   19.00  reel
-10 k resistor          5      30     30  10,000  0.00110   11.00  reel
-                      20     120     30  10,000  0.00110   11.00  reel
-                     250   1,500     85  10,000  0.00110   11.00  reel
-Debug header           5       5      1      20  0.31000    6.20  bulk
-                      20      20      1      30  0.31000    9.30  bulk
-                     250     250      3     260  0.31000   80.60  bulk
+Part              Boards  Placed  Spare  Mine  From lot  Bought     Each    Cost  Packaging  Left
+Microcontroller        5       5      3     0                 8  4.10000   32.80  cut tape   0
+                      20      20      3     0                25  3.45000   86.25  cut tape   2 cut tape
+                     250     250      3     0               260  2.80000  728.00  tray       7 tray
+Humidity sensor        5       5      3     0                25  1.62000   40.50  cut tape   17 cut tape
+                      20      20      3     0                25  1.62000   40.50  cut tape   2 cut tape
+                     250     250      5     0               255  1.62000  413.10  cut tape   0
+100 nF capacitor       5      70     24     0               100  0.01200    1.20  cut tape   6 cut tape
+                      20     280     24     0               400  0.01200    4.80  cut tape   96 cut tape
+                     250   3,500    195     0            10,000  0.00190   19.00  reel       6,305 reel
+10 k resistor          5      30     30     0            10,000  0.00110   11.00  reel       9,940 reel
+                      20     120     30     0            10,000  0.00110   11.00  reel       9,850 reel
+                     250   1,500     85     0            10,000  0.00110   11.00  reel       8,415 reel
+Debug header           5       5      1     0                20  0.31000    6.20  bulk       14 bulk
+                      20      20      1     0                30  0.31000    9.30  bulk       9 bulk
+                     250     250      3     0               260  0.31000   80.60  bulk       7 bulk

@@ -43,10 +43,25 @@ awk 'BEGIN {
 # 100,000,000.
 "$PROGRAM" job.json factory.json > report
 grep -Eq '^Total +100,575\.00 +607,550,055\.00$' report
-test "$(grep -c ' tape$' report)" = 100000
+test "$(grep -Ec ' tape +(90 tape|0)$' report)" = 100000
 
 "$PROGRAM" job.json factory.json --json > quotes
 grep -q '"total": 607550055.00' quotes
+
+# With what the five boards leave, five more pay only for the setup, loading, panels and joints. A
+# million save the tooling and the stencil, but 90 of a part aren't worth a second loading.
+awk '/"after"/ { print "\"have\": {"; on = 1; next } on && /^  }/ { exit } on' quotes > have
+{ sed '$d' job.json; echo '},'; cat have; echo '}'; } > again.json
+"$PROGRAM" again.json factory.json > report
+grep -Eq '^Total +50,545\.00 +607,550,025\.00$' report
+test "$(grep -c ' 80 tape$' report) $(grep -c ' 90 tape$' report)" = "50000 50000"
+
+# The last of those parts is named if it isn't on the parts list.
+sed 's/"R50000": {$/"R50001": {/' again.json > bad.json
+code=0
+"$PROGRAM" bad.json factory.json 2> errors || code=$?
+test "$code" = 2
+grep -q 'bad.json: have: part "R50001": line .*t on the parts list' errors
 
 # A board with no parts has no table of purchases.
 { head -3 job.json; echo '}}'; } > bare.json

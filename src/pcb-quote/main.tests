@@ -45,7 +45,7 @@ test "a name can't break the tables or reach the terminal" with scenarios {
 
 test "a charge that comes to nothing is left out" with scenarios {
   outcome = run_changed(`"stencil": 25`, `"stencil": 0`)
-  expect outcome.stdout.contains("Board tooling") and not outcome.stdout.contains("Stencils")
+  expect outcome.stdout.contains("Board tooling") and cells(outcome.stdout, "Stencils") is none
 }
 
 // The cells of the report's row that has this title.
@@ -80,6 +80,34 @@ test "the JSON has all of each quote, even a charge that comes to nothing" with 
   expect json.decode_strict<List<Quote>>(outcome.stdout)
     == quote(json.decode_strict<Job>(job_bytes), factory)
   expect outcome.stdout.contains(`"stencils"`)
+}
+
+const some_stock = `{"tooling": [{"class": "standard", "panel": "quarter"}], "stencils": ["top"], `
+  + `"parts": {"Microcontroller": {"cut tape": 8}}}`
+
+test "the report shows what's reused, and what's left" with scenarios {
+  stdout = run_having(some_stock).stdout
+  expect cells(stdout, "Tooling reused") == "yes yes yes"
+  expect cells(stdout, "Stencils reused") == "1 1 1"
+  expect stdout.lines().last_items(16).first_items(4) == [
+    "Part              Boards  Placed  Spare  Mine  From lot  Bought     Each    Cost  Packaging  Left",
+    "Microcontroller        5       5      3     8  cut tape       0             0.00             0",
+    "                      20      20      5     8  cut tape      17  4.10000   69.70  cut tape   0",
+    "                     250     250      3     0               260  2.80000  728.00  tray       8 cut tape, 7 tray",
+  ]
+}
+
+test "so does the JSON, where a missing lot or offer is null" with scenarios {
+  printed = run_having(some_stock, "job factory --json").stdout.words().list().join(" ")
+  expect printed.contains(
+    each(
+      `"is_tooling_reused": true`,
+      `"reused_stencils": 1`,
+      `"lot": "cut tape", "mine": 8, "offer": null, "spares": 3, "bought": 0`,
+      `"lot": null, "mine": 0, "offer": { "packaging": "tray"`,
+      `"parts": { "Microcontroller": { "cut tape": 8, "tray": 7 }`,
+    )
+  )
 }
 
 test "a trace of 5.9 mil is compared exactly" with scenarios {

@@ -5,6 +5,7 @@ import ../bill { Bill, Charge }
 import ../numbers { share }
 import ../panels { Layout }
 import ../pricing { Quote }
+import ../stock { Lots }
 
 type Row = List<Text>
 
@@ -28,6 +29,12 @@ fn summary_rows(quotes: [Quote]) -> List<Row> {
     row("  Through-hole joints on a board", quotes, run => run.through_hole.joints.with_commas()),
     row("  Surface-mount setups", quotes, run => "{run.surface.sides}"),
     row("  Through-hole setups", quotes, run => "{run.through_hole.sides}"),
+    row("  Tooling reused", quotes, run => if run.fabrication.is_tooling_reused {
+      "yes"
+    } else {
+      "no"
+    }),
+    row("  Stencils reused", quotes, run => "{run.reused_stencils}"),
   ]
   totals: List<Row> = [
     [],
@@ -62,7 +69,10 @@ fn bill_rows(title: Str, bills: [Bill]) -> List<Row> {
 
 fn purchase_table(quotes: [Quote]) -> Text {
   var rows: List<Row> = [
-    ["Part", "Boards", "Placed", "Spare", "Bought", "Each", "Cost", "Packaging"],
+    [
+      "Part", "Boards", "Placed", "Spare", "Mine", "From lot", "Bought", "Each", "Cost",
+      "Packaging", "Left",
+    ],
   ]
   for name, _ in quotes[0].purchases {
     for at, run in quotes {
@@ -72,15 +82,34 @@ fn purchase_table(quotes: [Quote]) -> Text {
         run.quantity.with_commas(),
         purchase.need.placed.with_commas(),
         purchase.spares.with_commas(),
+        purchase.mine.with_commas(),
+        purchase.lot else "",
         purchase.bought.with_commas(),
         purchase.offer.map(offer => offer.each.text().with_commas()) else "",
         purchase.cost.text().with_commas(),
         purchase.offer?.packaging else "",
+        if run.after.parts.get(name) is some(lots) { list_lots(lots) } else { "0" },
       ])
     }
   }
 
-  unicode.format_table(rows, [:left, :right, :right, :right, :right, :right, :right, :left])
+  unicode.format_table(rows, [
+    :left,
+    :right,
+    :right,
+    :right,
+    :right,
+    :left,
+    :right,
+    :right,
+    :right,
+    :left,
+    :left,
+  ])
+}
+
+fn list_lots(lots: Lots) -> Text {
+  lots.map((packaging, held) => "{held.with_commas()} {packaging}").join(", ")
 }
 
 fn row<T>(title: Str, columns: [T], cell: fn(T) -> Text) -> Row {
