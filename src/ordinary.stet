@@ -7,6 +7,7 @@ import ./numbers { Money }
 import ./panels { Panel }
 import ./purchasing { Need, Offer, Packaging, Purchase, exact_outlay }
 import ./pricing { Factory, Job, Plan, Rush }
+import ./stock { Lots, Stock }
 
 pub const max_quantity = 10_000
 pub const max_parts = 1000
@@ -63,8 +64,17 @@ pub spec fn factory(tables: Factory) -> Bool {
     and every _, terms in tables.rushes { rush(terms) }
 }
 
+pub spec fn lots(counts: Lots) -> Bool {
+  every _, held in counts { held <= 1_000_000_000_000 }
+}
+
+pub spec fn stock(have: Stock) -> Bool {
+  every _, counts in have.parts { lots(counts) }
+}
+
 pub spec fn job(order: Job) -> Bool {
   parts(order.parts)
+    and stock(order.have)
     and order.tests.size <= max_tests
     and every quantity in order.quantities { quantity <= max_quantity }
 }
@@ -81,7 +91,9 @@ pub spec fn need(counts: Need) -> Bool {
   counts.placed <= 100_000_000 and counts.spares <= 100_000_000 and counts.loads <= 2
 }
 
-pub spec fn purchase(order: Purchase) -> Bool { exact_outlay(order) <= max_part_cents }
+pub spec fn purchase(order: Purchase) -> Bool {
+  exact_outlay(order) <= max_part_cents and order.bought <= 1_000_000_000
+}
 
 spec fn work(counts: Work) -> Bool {
   counts.sides <= 2 and counts.soldering.units <= max_parts * max_part_soldering

@@ -66,7 +66,7 @@ spec fn loads_both(purchase: Purchase, packagings: Map<Text, Packaging>) -> Bool
 }
 
 // Whether it takes no more from a lot than the lot holds, or than the run uses.
-spec fn fits_lot(purchase: Purchase, lots: Lots) -> Bool {
+pub spec fn fits_lot(purchase: Purchase, lots: Lots) -> Bool {
   name = purchase.lot else return purchase.mine == 0
   lots.get(name) is some(held) and purchase.mine <= held and purchase.mine <= exact_used(purchase)
 }
@@ -292,6 +292,14 @@ pub fn cheapest_purchase(
   all_bought = cheapest_order(offers, Purchase { need, spares: need.spares }, packagings)
   var all_mine: Purchase? = none, topped_up: Purchase? = none
   for name, held in lots {
+    invariant every other: Purchase {
+      if covers(other, need, lots, offers, packagings)
+          and other.lot is some(lot)
+          and not _rest.has(lot) {
+        is_no_dearer(all_mine, other) or is_no_dearer(topped_up, other)
+      }
+    }
+
     start = from_lot(name, held, need, packagings)
     if start.mine == add(need.placed, start.spares) {
       all_mine = cheaper(all_mine, start)

@@ -3,6 +3,7 @@
 
 part fewer_boards, total_fits
 
+import ./after { is_after }
 import ./assembly {
   AssemblyLine, Part, Work, are_best_buys, is_best_buy, is_listed, is_work, part_lacks, runs_short,
   supplies,
@@ -27,6 +28,7 @@ pub spec fn is_sound(run: Quote, job: Job, factory: Factory) -> Bool {
     and run.total.units == (run.one_time.items + run.per_board.items).sum(item => item.amount.units)
     and run.total.units == exact_total(plan, job, factory)
     and is_nearest_share(run.average, run.total, run.quantity)
+    and is_after(run.after, job.have, plan)
 }
 
 spec fn plan_of(run: Quote) -> Plan {
