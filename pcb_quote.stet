@@ -137,3 +137,23 @@ pub proof fn fewer_boards_never_cost_more(job: Job, factory: Factory, quantities
     rules.fewer_cost_no_more(few, many, job, factory)
   }
 }
+
+// Having more tooling, stencils or parts never raises a total.
+pub proof fn having_more_never_costs_more(job: Job, factory: Factory, more: Stock) {
+  require rules.has_all(more, job.have), every name, _ in more.parts { job.parts.has(name) }
+
+  spec richer = Job { ..job, have: more }
+  claim if quote(richer, factory) returns runs and quote(job, factory) returns others {
+    every at, run in runs { run.total <= others[at].total }
+  }
+
+  prove every rich: Quote, poor: Quote {
+    if rules.is_sound(rich, richer, factory)
+        and rules.is_sound(poor, job, factory)
+        and rich.quantity == poor.quantity {
+      rich.total <= poor.total
+    }
+  } by {
+    rules.more_costs_no_more(rich, richer, poor, job, factory)
+  }
+}

@@ -1,0 +1,109 @@
+// Proves that having more never raises a total. The idea is that a customer with more could always
+// make the same choices as one with less, and their own are no dearer than those.
+
+part of rules
+
+// Whether `more` has all the tooling, stencils and lots of `less`, with no lot smaller.
+pub spec fn has_all(more: Stock, less: Stock) -> Bool {
+  (every tooling in less.tooling { more.tooling.has(tooling) })
+    and (every side in less.stencils { more.stencils.has(side) })
+    and every name, lots in less.parts { has_all_lots(lots_of(more, name), lots) }
+}
+
+spec fn has_all_lots(more: Lots, less: Lots) -> Bool {
+  every packaging, held in less { more.get(packaging) is some(larger) and larger >= held }
+}
+
+pub proof fn more_costs_no_more(rich: Quote, richer: Job, poor: Quote, job: Job, factory: Factory) {
+  require identical(richer.board, job.board), identical(richer.parts, job.parts)
+  require identical(richer.tests, job.tests),
+    richer.rush == job.rush,
+    has_all(richer.have, job.have)
+  require is_sound(rich, richer, factory),
+    is_sound(poor, job, factory),
+    rich.quantity == poor.quantity
+  claim rich.total <= poor.total
+
+  more_tooling_costs_no_more(
+    rich.fabrication, richer.have, poor.fabrication, job.have, factory.fabrication, job.board,
+    poor.quantity,
+  )
+  more_parts_cost_no_more(
+    rich.purchases, richer.have, poor.purchases, job.have, job.parts, factory.assembly,
+    poor.quantity,
+  )
+  work_costs_no_more(plan_of(rich), plan_of(poor), job, factory)
+  if rush_of(job, factory) is some(rush) {
+    percent_rises(
+      rush.percent,
+      all_work(plan_of(rich), job, factory),
+      all_work(plan_of(poor), job, factory),
+    )
+  }
+}
+
+proof fn more_tooling_costs_no_more(
+  rich: Fabrication,
+  more: Stock,
+  poor: Fabrication,
+  less: Stock,
+  shop: BoardShop,
+  board: Board,
+  quantity: Positive,
+) {
+  require is_cheapest(rich, shop, board, more.tooling, quantity),
+    makes_run(poor, shop, board, less.tooling, quantity),
+    has_all(more, less)
+  claim exact_cost(rich) <= exact_cost(poor)
+
+  // The same class and panel would do, and their tooling might now be free.
+  is_tooling_reused = more.tooling.has(Tooling { class: poor.class, panel: poor.price.panel })
+  prove makes_run(Fabrication { ..poor, is_tooling_reused }, shop, board, more.tooling, quantity)
+}
+
+proof fn larger_lots_cost_no_more(
+  rich: Purchase,
+  more: Lots,
+  poor: Purchase,
+  less: Lots,
+  part: Part,
+  line: AssemblyLine,
+  quantity: Positive,
+) {
+  require is_best_buy(rich, part, more, line, quantity),
+    supplies(poor, part, less, line, quantity),
+    has_all_lots(more, less)
+  claim exact_outlay(rich) <= exact_outlay(poor)
+
+  prove supplies(poor, part, more, line, quantity)
+}
+
+proof fn more_parts_cost_no_more(
+  rich: Map<Text, Purchase>,
+  more: Stock,
+  poor: Map<Text, Purchase>,
+  less: Stock,
+  parts: Map<Text, Part>,
+  line: AssemblyLine,
+  quantity: Positive,
+) {
+  require are_best_buys(rich, parts, more, line, quantity),
+    are_best_buys(poor, parts, less, line, quantity),
+    has_all(more, less)
+  claim rich.values().sum(exact_outlay) <= poor.values().sum(exact_outlay)
+
+  prove every at in 0..parts.size {
+    exact_outlay(rich.values()[at]) <= exact_outlay(poor.values()[at])
+  } by {
+    name = parts.keys()[at]
+    larger_lots_cost_no_more(
+      rich.values()[at],
+      lots_of(more, name),
+      poor.values()[at],
+      lots_of(less, name),
+      parts.values()[at],
+      line,
+      quantity,
+    )
+  }
+}
