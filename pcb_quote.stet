@@ -157,3 +157,19 @@ pub proof fn having_more_never_costs_more(job: Job, factory: Factory, more: Stoc
     rules.more_costs_no_more(rich, richer, poor, job, factory)
   }
 }
+
+// What's left after a run has only parts on the job's list and names that the factory lists, so it
+// can be the next job's `have`.
+pub proof fn after_can_be_the_next_have(job: Job, factory: Factory) {
+  claim if quote(job, factory) returns runs {
+    every run in runs { rules.can_be_had(run.after, job, factory) }
+  }
+
+  prove every run: Quote {
+    if rules.is_sound(run, job, factory) and rules.lists_stock(job.have, factory) {
+      rules.can_be_had(run.after, job, factory)
+    }
+  } by {
+    rules.after_can_be_had(run, job, factory)
+  }
+}
