@@ -20,7 +20,8 @@ boards cost nearly as much as twenty:
 
 The command exits with 1 if the factory can't quote the job, 2 for a wrong option or a bad file,
 and 3 if the quotes couldn't be written. A mistake inside a part, panel, class, package, packaging,
-test or rush is reported with that entry's name, as the file spells it:
+test or rush, or in a part that you `have`, is reported with that entry's name, as the file spells
+it:
 
     pcb-quote: job.json: part "10 k resistor", field "pins": line 28: must be at least 1
 
@@ -28,7 +29,7 @@ test or rush is reported with that entry's name, as the file spells it:
 Add it to your own project with `stet add DIR shop/pcb_quote`, where DIR is this folder and `shop`
 is any scope that you like. The entry point is `quote` in pcb_quote.stet, which also lists the
 types. Build its `Job` and `Factory` in code, or read them from JSON. It fails with `NoClass`,
-`Unlisted` or `TooLarge`, each of which prints its reason.
+`Unlisted`, `TooFew` or `TooLarge`, each of which prints its reason.
 
 ```stet
 import io
@@ -68,38 +69,87 @@ classes may price the same layers and panel, so list a volume price as a class o
 List a component once, with its `top` and `bottom` counts, and not once for each place on the board.
 Two parts are never merged, so each pays for its own minimum order, spares and loading.
 
+## What you already have
+A job may say what you `have`. Each field is optional, and each quantity starts from all of it.
+
+    "have": {
+      "tooling": [{"class": "standard", "panel": "quarter"}],
+      "stencils": ["top", "bottom"],
+      "parts": {"Humidity sensor": {"cut tape": 17, "tray": 4}}
+    }
+
+**The tooling and the stencils must have been made for this very design.** The program can't check
+that, so leave them out if the board has changed.
+
+Tooling that you have isn't charged, so it can change which class is cheapest. A side whose stencil
+you have still pays its setup. A rush's percentage applies only to what's charged.
+
+What you have of a part in one packaging is a *lot*. A run takes each part from one lot, from one
+offer, or from the whole of one lot topped up from one offer. The least price plus loading wins,
+even if that leaves your lots untouched. In a tie, the ways rank in that order, then the first lot
+wins, and then the first offer.
+- A lot is loaded just as an offer is, so a top-up pays for both loadings and loses parts in both.
+  The package's spares count once, and a top-up still meets its offer's minimum and multiple.
+- Your parts are free. They count first as parts on the boards, and then as spares.
+- A part may have no `offers`. If no one lot of it covers a run, the job is refused.
+
+Each quote's `after` is what you'll have once that run is made, ready to be the next job's `have`.
+Spares and lost parts count as used. Leftovers join your lot in the same packaging, or else become
+the part's last lot. Empty lots, and parts with no lots, are left out.
+
+| To see | In the report | In a quote's JSON |
+|-|-|-|
+| Whether the tooling is reused | Tooling reused | `fabrication.is_tooling_reused` |
+| How many stencils are | Stencils reused | `reused_stencils` |
+| How many of your parts are used, and from which lot | Mine, From lot | A purchase's `mine` and `lot`, which is null if none are |
+| How many are bought | Bought | A purchase's `bought`. Its `offer` is null if none are. |
+| How many you'll have left, in each lot | Left | `after.parts` |
+
+A part in `have` that isn't on the parts list makes a bad file, and so does anything listed twice. A
+class, panel or packaging that the factory doesn't list is refused, even if it wouldn't be used.
+
 ## What's proved, and what's tested
 The claims are on `quote`, and src/rules.stet spells out what they mean. These are proved of every
 quote that the library returns:
 - The class supports every feature of the board. No other way to make the whole run, with one class,
-  one size of panel and one grid of boards, costs less in tooling plus panels.
+  one size of panel and one grid of boards, costs less in tooling plus panels. Tooling is free just
+  when you have it for that class and panel.
 - The boards counted on a panel fit in whole rows and columns, with their gaps and borders. There
   are enough panels for the run, and not one more.
-- Every part of the job is bought, and nothing else is. Each purchase covers the run and its spares
-  and meets its offer's minimum and multiple. No other such order, from any one of the part's
-  offers, costs less with its loading.
+- Every part of the job is supplied, and nothing else is. Its lot, its offer, or its whole lot and
+  its offer cover the run and its spares, and an order meets its offer's minimum and multiple. No
+  other lot, order or top-up that would do costs less with its loading.
 - Every joint is counted, at its own package's price, and so is every side that needs a setup.
-- Each cost in the table above is charged once, for the right amount, on the right line of the right
-  bill. There are no other lines.
+- Each cost in the table of costs is charged once, for the right amount, on the right line of the
+  right bill, leaving out your own tooling, stencils and parts. There are no other lines.
 - The items add up to the subtotals and the total, and the cost of each board is the nearest cent.
 - Fewer boards never cost more in total, whether the two quantities are asked for together or apart.
+- Adding tooling, stencils or lots to `have`, or making a lot larger, never raises a total.
+- For each part, what you had plus what's bought equals what's placed, plus spares and lost parts,
+  plus what's in `after`. No lot gives more than it holds.
+- `after` has just your tooling and stencils and the run's own. Each lot in it is what you had, less
+  what's taken from it, plus the leftovers in its packaging. It has no empty lot or part, and no
+  name that the next job would be refused for.
 
 These are proved of refusals:
 - `NoClass` means that no class can make the board, and the `Shortfall` that it gives for each class
   is true.
 - `Unlisted` gives a name that the job uses and the factory doesn't list. A job that has such a name
   is never quoted.
-- `quote` always ends, with quotes or one of its three refusals, and never panics. That leaves out
+- `TooFew` gives a part that has no offers, and one of the job's quantities that no one lot of it
+  covers.
+- `quote` always ends, with quotes or one of its four refusals, and never panics. That leaves out
   running out of memory.
 - Within the sizes below, a job is never refused as `TooLarge`, so it's always quoted if a class can
-  make the board and its names are all listed. They're in src/ordinary.stet. They aren't limits on
-  the input, only where this proof stops.
+  make the board, its names are all listed, and each part has an offer or a lot that's enough. The
+  sizes are in src/ordinary.stet. They aren't limits on the input, only where this proof stops.
 
 | Of | At most |
 |-|-|
 | A job | 10,000 boards in a run, 1,000 different parts and 1,000 tests |
 | A part | 10,000 placements and 100,000 joints on a board |
 | An offer | a price of 100,000 each, and a minimum and a multiple of 1,000,000 |
+| A lot | 1,000,000,000,000 parts |
 | A package or a packaging | 1,000 a joint, 100% spares, 10,000 minimum spares and 10,000 parts lost |
 | A panel | 10 meters each way |
 | A rush | 1,000% |
@@ -110,15 +160,16 @@ a class is read, built or changed, and the check is proved to refuse all such cl
 
 These are only tested:
 - That a job beyond those sizes is refused as `TooLarge` only if a number doesn't fit in 64 bits.
-- What's chosen when the cost is the same: the first class, price or offer, the fullest layout, an
-  unrotated board and the smallest order.
+- What's chosen when the cost is the same: the first class, price, way, lot or offer, the fullest
+  layout, an unrotated board and the smallest order.
+- The order of what's in `after`.
 - The words in which a refusal is printed.
 - All of the command: reading the files, naming the entry that has a mistake, the exit codes, and
   printing the quotes as a report or as JSON.
 
-Every choice and every line of a quote is also compared with an independent model, on generated
-jobs of up to 1,000 boards.
+Every choice and every line of a quote, and its `after`, is also compared with an independent model,
+on generated jobs of up to 1,000 boards.
 
 The ranges of numbers are checked as a file is read, or as code builds a `Job` or a `Factory`, where
-a number that's out of range panics, as does a second price. Arithmetic is checked for overflow as
-it runs.
+a number that's out of range panics, as does a second price, or a part in `have` that isn't on the
+parts list. Arithmetic is checked for overflow as it runs.
