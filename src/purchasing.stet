@@ -203,10 +203,10 @@ spec fn is_no_dearer(best: Purchase?, other: Purchase) -> Bool {
   best is some(purchase) and exact_outlay(purchase) <= exact_outlay(other)
 }
 
-// The first wins a tie.
-fn cheaper(take first: Purchase?, take second: Purchase?) -> Purchase? {
-  if first is some(a) and second is some(b) and b.outlay() < a.outlay() { return second }
-  first else second
+// The one that's kept already wins a tie.
+fn keep_cheaper(edit best: Purchase?, take other: Purchase) {
+  if best is some(kept) and kept.outlay() <= other.outlay() { return }
+  best = other
 }
 
 // Completes `start` from the offer with the least cost of parts plus loading, and of those, the
@@ -250,7 +250,7 @@ fn cheapest_order(offers: [Offer], start: Purchase, packagings: Map<Text, Packag
   }
 
   var best: Purchase? = none
-  for offer in offers { best = cheaper(best, offer.purchase(start, packagings)) }
+  for offer in offers { keep_cheaper(edit best, offer.purchase(start, packagings)) }
   best
 }
 
@@ -289,24 +289,26 @@ pub fn cheapest_purchase(
     }
   }
 
-  all_bought = cheapest_order(offers, Purchase { need, spares: need.spares }, packagings)
-  var all_mine: Purchase? = none, topped_up: Purchase? = none
+  var best: Purchase? = none, topped_up: Purchase? = none
   for name, held in lots {
     invariant every other: Purchase {
       if covers(other, need, lots, offers, packagings)
           and other.lot is some(lot)
           and not _rest.has(lot) {
-        is_no_dearer(all_mine, other) or is_no_dearer(topped_up, other)
+        is_no_dearer(best, other) or is_no_dearer(topped_up, other)
       }
     }
 
     start = from_lot(name, held, need, packagings)
     if start.mine == add(need.placed, start.spares) {
-      all_mine = cheaper(all_mine, start)
-    } else {
-      topped_up = cheaper(topped_up, cheapest_order(offers, start, packagings))
+      keep_cheaper(edit best, start)
+    } else if cheapest_order(offers, start, packagings) is some(top_up) {
+      keep_cheaper(edit topped_up, top_up)
     }
   }
 
-  cheaper(cheaper(all_mine, all_bought), topped_up)
+  no_lot = Purchase { need, spares: need.spares }
+  if cheapest_order(offers, no_lot, packagings) is some(order) { keep_cheaper(edit best, order) }
+  if topped_up is some(top_up) { keep_cheaper(edit best, top_up) }
+  best
 }
