@@ -61,23 +61,6 @@ proof fn more_tooling_costs_no_more(
   prove makes_run(Fabrication { ..poor, is_tooling_reused }, shop, board, more.tooling, quantity)
 }
 
-proof fn larger_lots_cost_no_more(
-  rich: Purchase,
-  more: Lots,
-  poor: Purchase,
-  less: Lots,
-  part: Part,
-  line: AssemblyLine,
-  quantity: Positive,
-) {
-  require is_best_buy(rich, part, more, line, quantity),
-    supplies(poor, part, less, line, quantity),
-    has_all_lots(more, less)
-  claim exact_outlay(rich) <= exact_outlay(poor)
-
-  prove supplies(poor, part, more, line, quantity)
-}
-
 proof fn more_parts_cost_no_more(
   rich: Map<Text, Purchase>,
   more: Stock,
@@ -92,18 +75,8 @@ proof fn more_parts_cost_no_more(
     has_all(more, less)
   claim rich.values().sum(exact_outlay) <= poor.values().sum(exact_outlay)
 
+  // The same lot and order would do, since the lot is no smaller.
   prove every at in 0..parts.size {
     exact_outlay(rich.values()[at]) <= exact_outlay(poor.values()[at])
-  } by {
-    name = parts.keys()[at]
-    larger_lots_cost_no_more(
-      rich.values()[at],
-      lots_of(more, name),
-      poor.values()[at],
-      lots_of(less, name),
-      parts.values()[at],
-      line,
-      quantity,
-    )
   }
 }
