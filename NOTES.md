@@ -1,7 +1,10 @@
 # Notes
 
 ## Open questions
-None.
+- Should a run use my parts even when they save less than the handling fee? The ticket doesn't say
+  whether the fee counts in the choice. If it didn't, rule 10 would break: with a fee of 10, having
+  3 debug headers would raise the example's 20 boards from 717.89 to 724.79. Rule 5 could break too.
+  So such a run buys everything, leaves my lots untouched and pays no fee.
 
 ## Rules that must always hold
 1. The chosen class can make every feature of my board, and no class that can would be cheaper,
@@ -11,7 +14,7 @@ None.
    I pay for enough panels, and not one more.
 3. My parts and those bought are enough for the run and its spares. An order is one that the supplier
    accepts: at least the minimum, and in whole packs. No other lot, offer or top-up would be
-   cheaper, and nothing is bought that isn't on my parts list.
+   cheaper, counting the handling fee, and nothing is bought that isn't on my parts list.
 4. Each cost is charged once, on its own line, and the lines add up to the total, to the cent.
 5. Ordering fewer boards never costs me more in total.
 6. A job that can't be made or priced is refused with the reason. Nothing is left out or guessed.
@@ -21,6 +24,9 @@ None.
 9. For each part, what I had plus what's bought equals what's placed, plus spares and lost parts,
    plus what's in `after`. No lot gives more than it holds.
 10. Having more never raises a total.
+11. A run pays the whole handling fee, once, if it uses any of my parts, and otherwise none of it.
+12. With no handling fee, or a fee of 0, each part is taken in its own cheapest way, and nothing is
+    added to a total.
 
 ## Other rules
 - The cheapest class is chosen for each quantity, so the class and the panel can differ from one
@@ -35,6 +41,7 @@ None.
   board isn't rotated.
 - In a tie between ways to take a part, a lot alone beats an offer alone, which beats a top-up. Then
   the lot that's listed first wins, and then the offer.
+- If my parts save exactly the handling fee, the run uses them, even in a top-up, and pays the fee.
 - A class makes only the exact layer counts that it prices. A 3-layer board isn't quoted as 4.
 - A run uses one class and one size of panel. Each part comes from one lot, from one offer, or from
   the whole of one lot and one offer. Two lots are never combined.
