@@ -37,11 +37,12 @@ pub data Package {
   minimum_spares: Count,
 }
 
-// The three charges are each for one side of the board.
+// The stencil and the two setups are each for one side of the board.
 pub data AssemblyLine {
   stencil: Money,
   surface_setup: Money,
   through_hole_setup: Money,
+  handling: Money = 0,  // A run pays this once if it uses any of the customer's own parts.
   packages: Map<Text, Package>,
   packagings: Map<Text, Packaging>,
 }
@@ -288,4 +289,13 @@ internal fn AssemblyLine.buy_parts(
   }
 
   purchases
+}
+
+// The whole fee if a run uses any of the customer's parts, and otherwise none of it.
+pub spec fn exact_handling(purchases: [Purchase], line: AssemblyLine) -> Int {
+  if purchases.all(purchase => purchase.mine == 0) { 0 } else { line.handling.units }
+}
+
+internal fn AssemblyLine.handling_for(self, purchases: Map<Text, Purchase>) -> Money {
+  if purchases.any((_, purchase) => purchase.mine > 0) { @handling } else { 0 }
 }

@@ -9,6 +9,7 @@ pub type Charge =
   | surface_setup
   | through_hole_setup
   | loading
+  | handling
   | panels
   | surface_soldering
   | through_hole_soldering
@@ -20,13 +21,13 @@ pub type Charge =
   | test(Text)
   | rush
 
-// Whether a rush's percentage applies to a charge. Parts and their loading are both left out, so
-// that the cheapest offer is the same with a rush as without.
+// Whether a rush's percentage applies to a charge. Parts, their loading and their handling are all
+// left out, so that the cheapest way to get them is the same with a rush as without.
 fn Charge.is_rushed(self) -> Bool {
   match self {
     :tooling | :panels | :stencils | :surface_setup | :through_hole_setup => true
     :surface_soldering | :through_hole_soldering | :test_setup(_) | :test(_) => true
-    :loading | :placed_parts | :spare_parts | :leftover_parts | :rush => false
+    :loading | :handling | :placed_parts | :spare_parts | :leftover_parts | :rush => false
   }
 }
 

@@ -32,15 +32,16 @@ fn Plan.itemize(self, job: Job, factory: Factory) -> Bills {
 }
 
 fn Plan.setup_bill(self, line: AssemblyLine, parts: PartCosts) -> Bill {
+  spec unrushed = parts.loading.units + exact_handling(@purchases.values(), line)
   proved require @reused_stencils <= @surface.sides
   proved require parts.are_for(@purchases)
   claim if succeeds {
     result.lines() == rules.setup_lines(self, line)
       and result.rushed_cents() == rules.setup_work(self, line)
-      and result.total.units == result.rushed_cents() + parts.loading.units
+      and result.total.units == result.rushed_cents() + unrushed
   }
 
-  claim if rules.setup_work(self, line) + parts.loading.units <= Int.max_value() { succeeds }
+  claim if rules.setup_work(self, line) + unrushed <= Int.max_value() { succeeds }
 
   var costs = Bill()
   costs.add(:tooling, @fabrication.tooling_cost())
@@ -48,6 +49,7 @@ fn Plan.setup_bill(self, line: AssemblyLine, parts: PartCosts) -> Bill {
   costs.add(:surface_setup, times(line.surface_setup, @surface.sides))
   costs.add(:through_hole_setup, times(line.through_hole_setup, @through_hole.sides))
   costs.add(:loading, parts.loading)
+  costs.add(:handling, line.handling_for(@purchases))
   costs
 }
 

@@ -294,6 +294,10 @@ fn ordered(way: Purchase, offer: Offer) -> Purchase {
   Purchase { ..way, offer, bought, cost: cost_of(bought, offer.each) }
 }
 
+fn handling_charge(orders: [Purchase], line: AssemblyLine) -> Money {
+  if orders.sum(order => order.mine) == 0 { 0 } else { line.handling }
+}
+
 fn count_work(job: Job, line: AssemblyLine, mount: Mount) -> Work {
   parts = job.parts.values().filter(part => line.packages[part.package].mount == mount)
   has_top = parts.any(part => part.top > 0)
@@ -370,6 +374,7 @@ fn model_items(plan: Plan, job: Job, factory: Factory) -> (List<Item>, List<Item
   line = factory.assembly
   orders = plan.purchases.values()
   loading = orders.sum(order => order.loading)
+  handling = handling_charge(orders, line)
   placed = orders.sum(order => cost_after_mine(order.need.placed, order))
   needed = orders.sum(order => cost_after_mine(order.need.placed + order.spares, order))
   bought = orders.sum(order => order.cost)
@@ -380,6 +385,7 @@ fn model_items(plan: Plan, job: Job, factory: Factory) -> (List<Item>, List<Item
     item(:surface_setup, line.surface_setup * plan.surface.sides),
     item(:through_hole_setup, line.through_hole_setup * plan.through_hole.sides),
     item(:loading, loading),
+    item(:handling, handling),
   ]
   var per_board: List<Item> = [
     item(:panels, plan.fabrication.panels_cost),
@@ -397,7 +403,7 @@ fn model_items(plan: Plan, job: Job, factory: Factory) -> (List<Item>, List<Item
 
   if job.rush is some(name) {
     rush = factory.rushes[name]
-    setups = sum_of(one_time) - loading
+    setups = sum_of(one_time) - loading - handling
     work = setups + sum_of(per_board) - bought
     one_time.push(item(:rush, rush.fee + surcharge(setups, rush)))
     per_board.push(item(:rush, surcharge(work, rush) - surcharge(setups, rush)))

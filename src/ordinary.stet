@@ -47,6 +47,7 @@ pub spec fn line(tables: AssemblyLine) -> Bool {
   charge(tables.stencil)
     and charge(tables.surface_setup)
     and charge(tables.through_hole_setup)
+    and charge(tables.handling)
     and packagings(tables.packagings)
     and every _, package in tables.packages {
       package.per_joint <= 1000

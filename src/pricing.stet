@@ -4,7 +4,7 @@ part itemize
 
 import json { Json }
 import ./after { stock_after }
-import ./assembly { AssemblyLine, Part, TooFew, Work, is_too_few }
+import ./assembly { AssemblyLine, Part, TooFew, Work, exact_handling, is_too_few }
 import ./bill { Bill }
 import ./fabrication { Board, BoardShop, Fabrication, NoClass, can_make, explains }
 import ./lookup { Unlisted, listed }

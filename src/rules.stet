@@ -5,8 +5,8 @@ part fewer_boards, having_more, next_have, total_fits
 
 import ./after { is_after }
 import ./assembly {
-  AssemblyLine, Part, Work, are_best_buys, is_best_buy, is_listed, is_work, part_lacks, runs_short,
-  supplies,
+  AssemblyLine, Part, Work, are_best_buys, exact_handling, is_best_buy, is_listed, is_work,
+  part_lacks, runs_short, supplies,
 }
 import ./bill { Charge, Line }
 import ./fabrication {
@@ -52,16 +52,18 @@ spec fn reusable_stencils(surface: Work, have: Stock) -> Int {
   top + bottom
 }
 
-// Whatever lines the bills have, a customer pays once for the work, the purchases and the rush, and
-// for nothing else.
+// Whatever lines the bills have, a customer pays once for the work, the purchases, any handling and
+// the rush, and for nothing else.
 pub spec fn exact_total(plan: Plan, job: Job, factory: Factory) -> Int {
   work = all_work(plan, job, factory)
-  unrushed = work + plan.purchases.values().sum(exact_outlay)
+  purchases = plan.purchases.values()
+  unrushed = work + purchases.sum(exact_outlay) + exact_handling(purchases, factory.assembly)
   rush = rush_of(job, factory) else return unrushed
   unrushed + rush.fee.units + exact_percent(rush.percent, work)
 }
 
-// The factory's work is what a rush's percentage applies to. It leaves out parts and loading.
+// The factory's work is what a rush's percentage applies to. It leaves out parts, loading and
+// handling.
 spec fn all_work(plan: Plan, job: Job, factory: Factory) -> Int {
   one_time_work(plan, job, factory)
     + making_work(plan)
@@ -106,6 +108,7 @@ pub spec fn setup_lines(plan: Plan, line: AssemblyLine) -> [Line] {
     (:surface_setup, line.surface_setup.units * plan.surface.sides),
     (:through_hole_setup, line.through_hole_setup.units * plan.through_hole.sides),
     (:loading, plan.purchases.values().sum(purchase => purchase.loading.units)),
+    (:handling, exact_handling(plan.purchases.values(), line)),
   ]
 }
 

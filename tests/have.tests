@@ -186,3 +186,60 @@ test "the largest lot is counted exactly" {
   runs = having(`{"parts": {"Debug header": {"bulk": 9223372036854775807}}}`)
   expect left(runs[0], "Debug header") == `{"bulk":9223372036854775801}`
 }
+
+fn with_fee(handling: Money, job: Job) -> List<Quote> {
+  var factory = json.decode_strict<Factory>(factory_bytes)
+  factory.assembly.handling = handling
+  quote(job, factory)
+}
+
+fn fees(runs: [Quote]) -> List<Money> { runs.map(run => charged(run, :handling)) }
+
+const eight_chips = `{"parts": {"Microcontroller": {"cut tape": 8}}}`
+
+test "a run pays for handling once, however many lots it draws on" {
+  runs = with_fee(10, example(after_five))
+  expect runs.map(run => run.purchases.count((_, purchase) => purchase.mine > 0)) == [3, 2, 3]
+  expect fees(runs) == [10, 10, 10]
+  expect runs.map(run => run.one_time.total) == [302.75, 302.75, 300.75]
+  expect totals(runs) == [420.89, 552.79, 2727.65]
+}
+
+test "a lot that's topped up is handled, and one that's untouched isn't" {
+  runs = with_fee(10, example(eight_chips))
+  expect fees(runs) == [10, 10, 0]
+  expect totals(runs) == [606.79, 717.34, 2891.15]
+}
+
+test "a rush's percentage doesn't apply to handling" {
+  runs = with_fee(7.25, Job { ..example(eight_chips), rush: "two days" })
+  expect runs.map(run => charged(run, :rush)) == [297, 297, 369]
+  expect totals(runs) == [852.21, 973.78, 3573.5]
+}
+
+test "a through-hole lot is handled, though it isn't loaded" {
+  runs = with_fee(2.5, example(`{"parts": {"Debug header": {"bulk": 300}}}`))
+  expect fees(runs) == [2.5, 2.5, 2.5]
+  expect totals(runs) == [625.89, 711.09, 2813.05]
+}
+
+test "my tooling and stencils aren't handled" {
+  have = `{"tooling": [{"class": "standard", "panel": "quarter"}], "stencils": ["top"]}`
+  runs = with_fee(10, example(have))
+  expect fees(runs) == [0, 0, 0]
+  expect totals(runs) == [497.34, 585.64, 2781.9]
+}
+
+test "a run that uses none of my parts pays no handling" {
+  have = each("\{}", `{"parts": {"100 nF capacitor": {"bulk": 500}, "Debug header": {"bulk": 0}}}`)
+  runs = with_fee(10, example(have))
+  expect fees(runs) == [0, 0, 0]
+  expect totals(runs) == usual_totals
+}
+
+test "a part with no offers is handled" {
+  var job = example(`{"parts": {"Microcontroller": {"tray": 6}}}`)
+  job.parts["Microcontroller"].offers = []
+  run = with_fee(10, Job { ..job, quantities: [5] })[0]
+  expect (charged(run, :handling), run.total) == (10, 604.79)
+}

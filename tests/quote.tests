@@ -77,6 +77,7 @@ test "a quote that was worked out by hand" {
     (:surface_setup, 50),
     (:through_hole_setup, 15),
     (:loading, 6),
+    (:handling, 0),
   ]
 
   // Of 100 capacitors for 1.25, 15 are placed (0.19), and with 9 spares that's 0.30.

@@ -22,8 +22,10 @@ fn run_files(job: [u8], factory: [u8], arguments: Str = "job factory") -> Comman
   outcome
 }
 
+fn job_having(have: Str) -> List<u8> { job_bytes.replace(`"rush"`, `"have": ` + have + `, "rush"`) }
+
 fn run_having(have: Str, arguments: Str = "job factory") -> CommandResult {
-  run_files(job_bytes.replace(`"rush"`, `"have": ` + have + `, "rush"`), factory_bytes, arguments)
+  run_files(job_having(have), factory_bytes, arguments)
 }
 
 fn refused(exit_code: u8, message: Str) -> CommandResult {
@@ -108,6 +110,48 @@ test "so does the JSON, where a missing lot or offer is null" with scenarios {
       `"parts": { "Microcontroller": { "cut tape": 8, "tray": 7 }`,
     )
   )
+}
+
+fn factory_charging(handling: Str) -> List<u8> {
+  factory_bytes.replace(`"stencil"`, `"handling": ` + handling + `, "stencil"`)
+}
+
+const eight_chips = `{"parts": {"Microcontroller": {"cut tape": 8}}}`
+
+test "the report shows handling just after loading" with scenarios {
+  stdout = run_files(job_having(eight_chips), factory_charging("10")).stdout
+  expect cells(stdout.lines()[17], "Loading parts") == "27.00 33.00 19.00"
+  expect cells(stdout.lines()[18], "Handling my parts") == "10.00 10.00 0.00"
+  expect cells(stdout, "Total") == "606.79 717.34 2,891.15"
+}
+
+test "a handling fee of 0 is the same as none" with scenarios {
+  outcome = run_files(job_having(eight_chips), each(factory_charging("0"), copy factory_bytes))
+  expect cells(outcome.stdout, "Handling my parts") is none
+  expect cells(outcome.stdout, "Total") == "596.79 707.34 2,891.15"
+}
+
+test "a handling fee that no run pays is left out of the report" with scenarios {
+  expect run_files(job_bytes, factory_charging("10"))
+    == CommandResult { stdout: report_bytes.utf8_lossy() }
+}
+
+test "the JSON has it anyway, just after loading" with scenarios {
+  stdout = run_files(job_bytes, factory_charging("10"), "job factory --json").stdout
+  expect stdout.words()
+    .list()
+    .join(" ")
+    .contains(`{ "charge": "loading", "amount": 27.00 }, { "charge": "handling", "amount": 0.00 }`)
+}
+
+test "a handling fee that isn't an amount of money exits with 2" with scenarios {
+  (handling, reason) = each(
+    ("-1", "must be at least 0"),
+    ("0.005", "must have at most 2 digits after the point"),
+    ("true", "must be a number"),
+  )
+  expect run_files(job_bytes, factory_charging(handling))
+    == refused(2, `factory: "assembly.handling": ` + reason)
 }
 
 test "a trace of 5.9 mil is compared exactly" with scenarios {

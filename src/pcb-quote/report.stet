@@ -127,6 +127,7 @@ fn label(charge: Charge) -> Text {
     :surface_setup => "Surface-mount setup"
     :through_hole_setup => "Through-hole setup"
     :loading => "Loading parts"
+    :handling => "Handling my parts"
     :panels => "Whole panels"
     :surface_soldering => "Surface soldering"
     :through_hole_soldering => "Through-hole soldering"
