@@ -42,6 +42,8 @@
 - In a tie between ways to take a part, a lot alone beats an offer alone, which beats a top-up. Then
   the lot that's listed first wins, and then the offer.
 - If my parts save exactly the handling fee, the run uses them, even in a top-up, and pays the fee.
+- The handling fee is read like every other amount, so a number in quotes, `"10"`, is accepted.
+- A handling fee that would take a total past 64 bits refuses only a run that has to pay it.
 - A class makes only the exact layer counts that it prices. A 3-layer board isn't quoted as 4.
 - A run uses one class and one size of panel. Each part comes from one lot, from one offer, or from
   the whole of one lot and one offer. Two lots are never combined.

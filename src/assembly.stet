@@ -1,5 +1,7 @@
 // Counts the solder joints, machine setups and spare parts that a parts list needs.
 
+part handling
+
 import ./lookup { Unlisted, listed }
 import ./numbers { Count, Money, Percent, Positive, TooLarge, UnitPrice, add, percent_of, product }
 import ./ordinary
@@ -253,8 +255,8 @@ fn AssemblyLine.buy_part(self, part: Part, lots: Lots, quantity: Positive) -> Pu
   cheapest_purchase(lots, part.offers, need, @packagings)
 }
 
-// Returns a purchase for each part, by its name.
-internal fn AssemblyLine.buy_parts(
+// Returns a purchase for each part, by its name, with no regard to the handling fee.
+fn AssemblyLine.buy_parts(
   self,
   parts: Map<Text, Part>,
   have: Stock,
@@ -289,13 +291,4 @@ internal fn AssemblyLine.buy_parts(
   }
 
   purchases
-}
-
-// The whole fee if a run uses any of the customer's parts, and otherwise none of it.
-pub spec fn exact_handling(purchases: [Purchase], line: AssemblyLine) -> Int {
-  if purchases.all(purchase => purchase.mine == 0) { 0 } else { line.handling.units }
-}
-
-internal fn AssemblyLine.handling_for(self, purchases: Map<Text, Purchase>) -> Money {
-  if purchases.any((_, purchase) => purchase.mine > 0) { @handling } else { 0 }
 }

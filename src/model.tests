@@ -60,6 +60,7 @@ data Sample {
   packages: [(Mount, Price, Price, Few); 4],
   packagings: [(Price, Few); 2],
   charges: [Price; 3],
+  handling: Price?,
   tests: [(Price, Price); 4],
   rushes: [(Price, Price); 4],
 }
@@ -165,6 +166,7 @@ fn Sample.factory(self) -> Factory {
       stencil: charges[0],
       surface_setup: charges[1],
       through_hole_setup: charges[2],
+      handling: Money.units(@handling else 0),
       packages: numbered(@packages.map(((mount, per_joint, percent, minimum_spares)) => Package {
         mount,
         per_joint: UnitPrice.units(per_joint),
@@ -298,6 +300,22 @@ fn handling_charge(orders: [Purchase], line: AssemblyLine) -> Money {
   if orders.sum(order => order.mine) == 0 { 0 } else { line.handling }
 }
 
+fn model_purchases(job: Job, line: AssemblyLine, quantity: Positive) -> Map<Text, Purchase> {
+  var with_lots = Map<Text, Purchase>(), without_lots = Map<Text, Purchase>()
+  for name, part in job.parts {
+    with_lots[name] = cheapest_order(part, job.have.parts.get(name) else Map(), line, quantity)
+      else fail TooFew { part: name, boards: quantity }
+    if cheapest_order(part, Map(), line, quantity) is some(order) { without_lots[name] = order }
+  }
+
+  is_cheaper = invoiced(without_lots.values(), line) < invoiced(with_lots.values(), line)
+  if without_lots.size == job.parts.size and is_cheaper { without_lots } else { with_lots }
+}
+
+fn invoiced(orders: [Purchase], line: AssemblyLine) -> Money {
+  orders.sum(order => order.cost + order.loading) + handling_charge(orders, line)
+}
+
 fn count_work(job: Job, line: AssemblyLine, mount: Mount) -> Work {
   parts = job.parts.values().filter(part => line.packages[part.package].mount == mount)
   has_top = parts.any(part => part.top > 0)
@@ -330,15 +348,7 @@ fn model_plan(job: Job, factory: Factory, quantity: Positive) -> Plan? {
     surface,
     through_hole: count_work(job, line, :through_hole),
     reused_stencils: stencils_for(surface).count(side => job.have.stencils.has(side)),
-    purchases: Map.of_pairs(
-      job.parts.map(
-        (name, part) => (
-          name,
-          cheapest_order(part, job.have.parts.get(name) else Map(), line, quantity)
-            else fail TooFew { part: name, boards: quantity },
-        )
-      )
-    ),
+    purchases: model_purchases(job, line, quantity),
   }
 }
 

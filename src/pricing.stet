@@ -116,7 +116,7 @@ pub fn quote_run(job: Job, factory: Factory, quantity: Positive) -> Quote {
     surface,
     through_hole: factory.assembly.work(job.parts, :through_hole),
     reused_stencils: surface.sides_among(job.have.stencils),
-    purchases: factory.assembly.buy_parts(job.parts, job.have, quantity),
+    purchases: factory.assembly.supply_run(job.parts, job.have, quantity),
   }
 
   prove rules.is_planned(plan, job, factory)

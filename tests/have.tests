@@ -1,7 +1,9 @@
 // Quotes the example job for a customer who already has tooling, stencils or parts.
 
 import json
-import pcb_quote { Charge, Factory, Job, Money, Quantities, Quote, Stock, TooFew, Unlisted, quote }
+import pcb_quote {
+  Charge, Factory, Job, Money, Quantities, Quote, Stock, TooFew, TooLarge, Unlisted, quote,
+}
 
 const job_bytes: [u8] = embed "../examples/job.json"
 const factory_bytes: [u8] = embed "../examples/factory.json"
@@ -242,4 +244,51 @@ test "a part with no offers is handled" {
   job.parts["Microcontroller"].offers = []
   run = with_fee(10, Job { ..job, quantities: [5] })[0]
   expect (charged(run, :handling), run.total) == (10, 604.79)
+}
+
+test "my parts are left untouched if they save less than the fee" {
+  // They would save 3.10 at 20 boards and at 250.
+  runs = with_fee(each(3.11, 10), example(`{"parts": {"Debug header": {"bulk": 3}}}`))
+  expect fees(runs) == [0, 0, 0]
+  expect totals(runs) == usual_totals
+  expect mine_and_bought(runs, "Debug header") == [(0, 20), (0, 30), (0, 260)]
+  expect left(runs[1], "Debug header") == `{"bulk":12}`
+}
+
+test "my parts are used if they save exactly the fee" {
+  runs = with_fee(3.1, example(`{"parts": {"Debug header": {"bulk": 3}}}`))
+  expect fees(runs) == [0, 3.1, 3.1]
+  expect totals(runs) == usual_totals
+  expect mine_and_bought(runs, "Debug header") == [(0, 20), (3, 20), (3, 250)]
+}
+
+test "lots that are worth the fee only together are all used" {
+  // For five boards, the resistors save 11.00 and the headers 6.20.
+  have = `{"parts": {"10 k resistor": {"reel": 9940}, "Debug header": {"bulk": 14}}}`
+  run = with_fee(15, example(have))[0]
+  expect (charged(run, :handling), run.total) == (15, 627.39)
+}
+
+test "once a part with no offers has forced the fee, any lot that saves something is used" {
+  var job = scarce([5])
+  job.have.parts["Debug header"] = Map.of_pairs([("bulk", 14)])
+  run = with_fee(1000, job)[0]
+  expect (charged(run, :handling), run.total) == (1000, 1588.59)
+}
+
+test "the largest fee is refused only if it has to be paid" {
+  most = Money.units(Int.max_value())
+  expect totals(with_fee(most, example(eight_chips))) == usual_totals
+  expect with_fee(most, scarce([5])) fails TooLarge {}
+}
+
+test "my parts are used if buying everything would come to more than 64 bits hold" {
+  var job = Job { ..example(after_five), quantities: [5] }
+  for name in ["Humidity sensor", "Debug header"] {
+    edit offer = job.parts[name].offers[0]
+    offer.each = 1
+    offer.minimum = 50_000_000_000_000_000
+  }
+
+  expect totals(with_fee(10, job)) == [420.89]
 }
