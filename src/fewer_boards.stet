@@ -48,7 +48,14 @@ proof fn boards_cost_no_more(
   prove makes_run(trimmed, shop, board, owned, few)
 }
 
-proof fn part_costs_no_more(
+// A larger run's lot and order, put to a smaller need.
+spec fn cut_down(large: Purchase, need: Need) -> Purchase {
+  if not (need.spares <= large.need.spares <= large.spares) { return large }
+  spares = large.spares - large.need.spares + need.spares
+  Purchase { ..large, need, mine: min(large.mine, need.placed + spares), spares }
+}
+
+proof fn cut_down_supplies(
   small: Purchase,
   few: Positive,
   large: Purchase,
@@ -57,15 +64,10 @@ proof fn part_costs_no_more(
   lots: Lots,
   line: AssemblyLine,
 ) {
-  require is_best_buy(small, part, lots, line, few),
+  require supplies(small, part, lots, line, few),
     supplies(large, part, lots, line, many),
     few <= many
-  claim exact_outlay(small) <= exact_outlay(large)
-
-  // The larger run's lot and order would do.
-  spares = large.spares - large.need.spares + small.need.spares
-  mine = min(large.mine, small.need.placed + spares)
-  prove supplies(Purchase { ..large, need: small.need, mine, spares }, part, lots, line, few)
+  claim supplies(cut_down(large, small.need), part, lots, line, few)
 }
 
 proof fn parts_cost_no_more(
@@ -77,15 +79,18 @@ proof fn parts_cost_no_more(
   have: Stock,
   line: AssemblyLine,
 ) {
-  require are_best_buys(small, parts, have, line, few),
-    are_best_buys(large, parts, have, line, many),
+  require is_best_supply(small, parts, have, line, few),
+    is_best_supply(large, parts, have, line, many),
     few <= many
-  claim small.values().sum(exact_outlay) <= large.values().sum(exact_outlay)
+  claim exact_supply(small.values(), line) <= exact_supply(large.values(), line)
 
+  // The larger run's lots and orders would do, and would pay no fee that it doesn't.
+  trimmed =
+    range_list(0, parts.size).map(at => cut_down(large.values()[at], small.values()[at].need))
   prove every at in 0..parts.size {
-    exact_outlay(small.values()[at]) <= exact_outlay(large.values()[at])
+    supplies(trimmed[at], parts.values()[at], lots_of(have, parts.keys()[at]), line, few)
   } by {
-    part_costs_no_more(
+    cut_down_supplies(
       small.values()[at],
       few,
       large.values()[at],
@@ -95,6 +100,15 @@ proof fn parts_cost_no_more(
       line,
     )
   }
+
+  prove supplies_all(trimmed, parts, have, line, few)
+  prove every at in 0..parts.size {
+    exact_outlay(trimmed[at]) <= exact_outlay(large.values()[at])
+      and trimmed[at].mine <= large.values()[at].mine
+  }
+
+  prove trimmed.sum(exact_outlay) <= large.values().sum(exact_outlay)
+  prove exact_handling(trimmed, line) <= exact_handling(large.values(), line)
 }
 
 proof fn work_costs_no_more(few: Plan, many: Plan, job: Job, factory: Factory) {

@@ -70,13 +70,11 @@ proof fn more_parts_cost_no_more(
   line: AssemblyLine,
   quantity: Positive,
 ) {
-  require are_best_buys(rich, parts, more, line, quantity),
-    are_best_buys(poor, parts, less, line, quantity),
+  require is_best_supply(rich, parts, more, line, quantity),
+    is_best_supply(poor, parts, less, line, quantity),
     has_all(more, less)
-  claim rich.values().sum(exact_outlay) <= poor.values().sum(exact_outlay)
+  claim exact_supply(rich.values(), line) <= exact_supply(poor.values(), line)
 
-  // The same lot and order would do, since the lot is no smaller.
-  prove every at in 0..parts.size {
-    exact_outlay(rich.values()[at]) <= exact_outlay(poor.values()[at])
-  }
+  // The same lots and orders would do, since no lot is smaller.
+  prove supplies_all(poor.values(), parts, more, line, quantity)
 }

@@ -5,8 +5,8 @@ part fewer_boards, having_more, next_have, total_fits
 
 import ./after { is_after }
 import ./assembly {
-  AssemblyLine, Part, Work, are_best_buys, exact_handling, is_best_buy, is_listed, is_work,
-  part_lacks, runs_short, supplies,
+  AssemblyLine, Part, Work, exact_handling, exact_supply, is_best_supply, is_listed, is_work,
+  part_lacks, runs_short, supplies, supplies_all,
 }
 import ./bill { Charge, Line }
 import ./fabrication {
@@ -15,7 +15,7 @@ import ./fabrication {
 import ./lookup { Unlisted }
 import ./numbers { Money, Percent, Positive, exact_percent, exact_price, is_nearest_share }
 import ./ordinary
-import ./purchasing { Purchase, exact_outlay, exact_used, lists_lots }
+import ./purchasing { Need, Purchase, exact_outlay, exact_used, lists_lots }
 import ./pricing { Factory, Job, Plan, Quote, Rush }
 import ./stock { Lots, Stock, Tooling, lots_of }
 
@@ -39,7 +39,7 @@ spec fn plan_of(run: Quote) -> Plan {
 // The bare boards and the parts are the cheapest that will do, and all the work is counted.
 pub spec fn is_planned(plan: Plan, job: Job, factory: Factory) -> Bool {
   is_cheapest(plan.fabrication, factory.fabrication, job.board, job.have.tooling, plan.quantity)
-    and are_best_buys(plan.purchases, job.parts, job.have, factory.assembly, plan.quantity)
+    and is_best_supply(plan.purchases, job.parts, job.have, factory.assembly, plan.quantity)
     and is_work(plan.surface, job.parts.values(), factory.assembly, :surface)
     and is_work(plan.through_hole, job.parts.values(), factory.assembly, :through_hole)
     and plan.reused_stencils == reusable_stencils(plan.surface, job.have)
@@ -56,8 +56,7 @@ spec fn reusable_stencils(surface: Work, have: Stock) -> Int {
 // the rush, and for nothing else.
 pub spec fn exact_total(plan: Plan, job: Job, factory: Factory) -> Int {
   work = all_work(plan, job, factory)
-  purchases = plan.purchases.values()
-  unrushed = work + purchases.sum(exact_outlay) + exact_handling(purchases, factory.assembly)
+  unrushed = work + exact_supply(plan.purchases.values(), factory.assembly)
   rush = rush_of(job, factory) else return unrushed
   unrushed + rush.fee.units + exact_percent(rush.percent, work)
 }
