@@ -56,6 +56,16 @@ awk '/"after"/ { print "\"have\": {"; on = 1; next } on && /^  }/ { exit } on' q
 grep -Eq '^Total +50,545\.00 +607,550,025\.00$' report
 test "$(grep -c ' 80 tape$' report) $(grep -c ' 90 tape$' report)" = "50000 50000"
 
+# Those parts save five boards 50,000, so they're worth a fee of a cent less, and not a cent more.
+sed 's/"stencil"/"handling": 49999.99, &/' factory.json > fee.json
+"$PROGRAM" again.json fee.json > report
+grep -Eq '^  Handling my parts +49,999\.99 +0\.00$' report
+grep -Eq '^Total +100,544\.99 +607,550,025\.00$' report
+
+sed 's/"stencil"/"handling": 50000.01, &/' factory.json > fee.json
+"$PROGRAM" again.json fee.json > report
+grep -Eq '^Total +100,545\.00 +607,550,025\.00$' report
+
 # The last of those parts is named if it isn't on the parts list.
 sed 's/"R50000": {$/"R50001": {/' again.json > bad.json
 code=0
