@@ -57,11 +57,12 @@ choose.
 | Bare boards | A class can make a board if its `smallest` trace, spacing and drill are no larger than the board's, and it has all of the board's `processes`. Each of its `prices` is for one layer count and one panel. The least `tooling` plus whole panels wins. Boards all face one way, whichever fits more. |
 | Setups | Each side with surface parts pays for a `stencil` and a `surface_setup`. Each side with through-hole parts pays a `through_hole_setup`. |
 | Loading | A surface part is loaded once for each side that it's on. Its packaging says what that costs, and how many parts are `lost`. |
+| Handling my parts | A run that uses any of your own parts pays the `assembly` table's `handling` once, however many parts and lots it draws on. It's 0 if it's left out. The JSON calls the charge `handling`. |
 | Soldering | A part is placed `top` plus `bottom` times on a board. Each of its `pins` is a joint, at its package's `per_joint`. |
 | Spares | The package's `spare_percent` of the parts placed, rounded up, or its `minimum_spares` if that's more, plus those lost in loading. |
 | Parts | Of a part's `offers`, the least price plus loading wins. An order is at least the offer's `minimum`, and a whole `multiple`. Both default to 1. A price break is another offer with a higher minimum. |
 | Tests | Each of the job's `tests`, if any, has a `setup` and a price `per_board`. |
-| Rush | The job's `rush`, if any, adds a one-time `fee`, and a `percent` of everything but parts and loading. |
+| Rush | The job's `rush`, if any, adds a one-time `fee`, and a `percent` of everything but parts, loading and handling. |
 
 A class may have only one price for each layer count and panel, and a second is refused. Different
 classes may price the same layers and panel, so list a volume price as a class of its own.
@@ -92,6 +93,10 @@ wins, and then the first offer.
   The package's spares count once, and a top-up still meets its offer's minimum and multiple.
 - Your parts are free. They count first as parts on the boards, and then as spares.
 - A part may have no `offers`. If no one lot of it covers a run, the job is refused.
+- Any lot that's used brings the `handling` fee, even a topped-up or a through-hole one. Untouched
+  lots, tooling and stencils don't.
+- **If your lots together save less than that fee, the run buys everything** and leaves them
+  untouched, so that having them never costs you more. It can't if a part has no offers.
 
 Each quote's `after` is what you'll have once that run is made, ready to be the next job's `have`.
 Spares and lost parts count as used. Leftovers join your lot in the same packaging, or else become
@@ -118,7 +123,9 @@ quote that the library returns:
   are enough panels for the run, and not one more.
 - Every part of the job is supplied, and nothing else is. Its lot, its offer, or its whole lot and
   its offer cover the run and its spares, and an order meets its offer's minimum and multiple. No
-  other lot, order or top-up that would do costs less with its loading.
+  other mix of lots, orders and top-ups that would do costs less with its loading and handling.
+- A run pays the whole handling fee, once, if it uses any of your parts, and otherwise none of it.
+  With no fee, each part is taken in its own cheapest way.
 - Every joint is counted, at its own package's price, and so is every side that needs a setup.
 - Each cost in the table of costs is charged once, for the right amount, on the right line of the
   right bill, leaving out your own tooling, stencils and parts. There are no other lines.
@@ -161,7 +168,7 @@ a class is read, built or changed, and the check is proved to refuse all such cl
 These are only tested:
 - That a job beyond those sizes is refused as `TooLarge` only if a number doesn't fit in 64 bits.
 - What's chosen when the cost is the same: the first class, price, way, lot or offer, the fullest
-  layout, an unrotated board and the smallest order.
+  layout, an unrotated board, the smallest order, and your parts if they save exactly the fee.
 - The order of what's in `after`.
 - The words in which a refusal is printed.
 - All of the command: reading the files, naming the entry that has a mistake, the exit codes, and
