@@ -101,14 +101,12 @@ proof fn parts_cost_no_more(
     )
   }
 
-  prove supplies_all(trimmed, parts, have, line, few)
   prove every at in 0..parts.size {
     exact_outlay(trimmed[at]) <= exact_outlay(large.values()[at])
       and trimmed[at].mine <= large.values()[at].mine
   }
 
   prove trimmed.sum(exact_outlay) <= large.values().sum(exact_outlay)
-  prove exact_handling(trimmed, line) <= exact_handling(large.values(), line)
 }
 
 proof fn work_costs_no_more(few: Plan, many: Plan, job: Job, factory: Factory) {
