@@ -12,9 +12,9 @@
    never chosen, even if I have its tooling.
 2. The boards counted on a panel really fit, with their gaps and borders, in whole rows and columns.
    I pay for enough panels, and not one more.
-3. My parts and those bought are enough for the run and its spares. An order is one that the supplier
-   accepts: at least the minimum, and in whole packs. No other lot, offer or top-up would be
-   cheaper, counting the handling fee, and nothing is bought that isn't on my parts list.
+3. My parts and those bought are enough for the run and its spares. An order is one that the
+   supplier accepts: at least the minimum, and in whole packs. No other lot, offer or top-up would
+   be cheaper, counting the handling fee, and nothing is bought that isn't on my parts list.
 4. Each cost is charged once, on its own line, and the lines add up to the total, to the cent.
 5. Ordering fewer boards never costs me more in total.
 6. A job that can't be made or priced is refused with the reason. Nothing is left out or guessed.
