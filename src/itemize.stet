@@ -90,6 +90,17 @@ spec fn pays_for_spares(purchase: Purchase) -> Bool {
     and (purchase.offer is not none or purchase.cost == 0)
 }
 
+proof fn plan_pays_for_spares(plan: Plan, job: Job, factory: Factory) {
+  require supplies_all(
+    plan.purchases.values(),
+    job.parts,
+    job.have,
+    factory.assembly,
+    plan.quantity,
+  )
+  claim every _, purchase in plan.purchases { pays_for_spares(purchase) }
+}
+
 fn part_costs(purchases: Map<Text, Purchase>) -> PartCosts {
   proved require every _, purchase in purchases { pays_for_spares(purchase) }
   claim if succeeds {

@@ -4,7 +4,7 @@ part itemize
 
 import json { Json }
 import ./after { stock_after }
-import ./assembly { AssemblyLine, Part, TooFew, Work, exact_handling, is_too_few }
+import ./assembly { AssemblyLine, Part, TooFew, Work, exact_handling, is_too_few, supplies_all }
 import ./bill { Bill }
 import ./fabrication { Board, BoardShop, Fabrication, NoClass, can_make, explains }
 import ./lookup { Unlisted, listed }
@@ -121,6 +121,7 @@ pub fn quote_run(job: Job, factory: Factory, quantity: Positive) -> Quote {
 
   prove rules.is_planned(plan, job, factory)
   proof if is_ordinary { rules.total_fits(plan, job, factory) }
+  proof plan_pays_for_spares(plan, job, factory)  // This saves the prover a long search.
   Bills { one_time, per_board } = plan.itemize(job, factory)
   proof sum_join(one_time.items, per_board.items, item => item.amount.units)
   total = add_money(one_time.total, per_board.total)
