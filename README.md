@@ -116,19 +116,19 @@ class, panel or packaging that the factory doesn't list is refused, even if it w
 ## What's proved, and what's tested
 The claims are on `quote`, and src/rules.stet spells out what they mean. These are proved of every
 quote that the library returns:
-- The class supports every feature of the board. No other way to make the whole run, with one class,
-  one size of panel and one grid of boards, costs less in tooling plus panels. Tooling is free just
-  when you have it for that class and panel.
+- The class supports every feature of the board, and its tooling plus panels are the cheapest.
+  Tooling is free if you have it for that class and panel, and otherwise it's charged.
 - The boards counted on a panel fit in whole rows and columns, with their gaps and borders. There
   are enough panels for the run, and not one more.
-- Every part of the job is supplied, and nothing else is. Its lot, its offer, or its whole lot and
-  its offer cover the run and its spares, and an order meets its offer's minimum and multiple. No
-  other mix of lots, orders and top-ups that would do costs less with its loading and handling.
+- There's enough of each part for the run and its spares, and no other part is bought. Each order
+  meets its offer's minimum and multiple.
+- The run's parts are taken in the cheapest way, counting their loading and the handling fee.
 - A run pays the whole handling fee, once, if it uses any of your parts, and otherwise none of it.
   With no fee, each part is taken in its own cheapest way.
 - Every joint is counted, at its own package's price, and so is every side that needs a setup.
-- Each cost in the table of costs is charged once, for the right amount, on the right line of the
-  right bill, leaving out your own tooling, stencils and parts. There are no other lines.
+- Each cost in the table of costs is charged once, for the right amount, on its own one-time or
+  per-board line. There are no other lines, and you don't buy the tooling, stencils or parts that
+  you reuse.
 - The items add up to the subtotals and the total, and the cost of each board is the nearest cent.
 - Fewer boards never cost more in total, whether the two quantities are asked for together or apart.
 - Adding tooling, stencils or lots to `have`, or making a lot larger, never raises a total.
@@ -137,6 +137,11 @@ quote that the library returns:
 - `after` has just your tooling and stencils and the run's own. Each lot in it is what you had, less
   what's taken from it, plus the leftovers in its packaging. It has no empty lot or part, and no
   name that the next job would be refused for.
+
+"Cheapest" compares only runs with one class, one size of panel and one grid of boards, in which
+each part comes from one lot, one offer, or one of each. **Splitting an order between two offers, or
+combining two lots, can cost less than the quote.** For 260 of the example's boards, a full tray of
+microcontrollers and a few on cut tape would save 161.75.
 
 These are proved of refusals:
 - `NoClass` means that no class can make the board, and the `Shortfall` that it gives for each class
