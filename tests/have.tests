@@ -164,6 +164,14 @@ test "a second run starts from what the first left, at each quantity" {
       + `"10 k resistor":{"reel":8355},"Debug header":{"bulk":1}}`
 }
 
+test "a second run on another panel pays for new stencils" {
+  have = having("\{}")[0].after
+  runs = priced(Job { ..example("\{}"), have, quantities: [5, 350, 1000] })
+  expect totals(runs) == [410.89, 3907.63, 9301.55]
+  expect runs.map(run => run.fabrication.class) == ["standard", "standard", "advanced"]
+  expect runs.map(run => run.reused_stencils) == [2, 2, 0]
+}
+
 test "tooling that isn't used is kept, with the run's own" {
   runs = having(`{"tooling": [{"class": "economy", "panel": "quarter"}]}`)
   expect runs.map(run => run.after.tooling.map(made => "{made.class} {made.panel}").join(", ")) == [
