@@ -514,6 +514,43 @@ test "no part appears or vanishes, from one run to the next" (sample: Sample, ru
   }
 }
 
+// One of several runs, each of which starts from what the last one left.
+data Reorder { quantity: Int where 1 <= it <= 200, has_four_layers: Bool }
+
+fn Reorder.job(self, sample: Sample, have: Stock) -> Job {
+  Job { ..Sample { ..sample, has_four_layers: @has_four_layers }.job([@quantity]), have }
+}
+
+// This keeps the factory's own record of the stencils that it has cut.
+test "a reorder pays for just what isn't made yet, at the least cost" (
+  sample: Sample,
+  reorders: [Reorder; 6],
+) {
+  factory = sample.factory()
+  var have = Stock {}, cut = Set<(Side, Text)>()
+  for reorder in reorders {
+    job = reorder.job(sample, have)
+    run = (quote(job, factory) catch NoClass(_) { continue })[0]
+    sides = stencils_for(count_work(job, factory.assembly, :surface))
+    ways = ways_to_make(job.board, have, factory.fabrication, run.quantity)
+    invoices = ways.map(way => {
+      uncut = sides.count(side => not cut.has((side, way.price.panel)))
+      tooling_charge(way) + factory.assembly.stencil * uncut + way.panels_cost
+    })
+
+    Fabrication { class, price, .. } = run.fabrication
+    chosen = ways.find_where(way => way.class == class and way.price == price)
+      else panic("this isn't a way to make the board")
+    items = run.one_time.items + run.per_board.items
+    quoted = sum_of(items.filter(line => line.charge is :tooling | :stencils | :panels))
+    expect quoted == invoices[chosen]
+    expect invoices.min() == quoted
+
+    for side in sides { cut.add((side, price.panel)) }
+    have = run.after
+  }
+}
+
 test "having more never raises a total" (sample: Sample, gift: StockSample) {
   job = sample.job(up_to_forty)
   extra = gift.stock(job.parts)
