@@ -7,9 +7,9 @@
   So such a run buys everything, leaves my lots untouched and pays no fee.
 
 ## Rules that must always hold
-1. The chosen class can make every feature of my board, and no class that can would be cheaper,
-   counting the tooling that I have. A class that's too coarse for my board, by however little, is
-   never chosen, even if I have its tooling.
+1. The chosen class can make every feature of my board, and no class or panel that can would be
+   cheaper, counting the tooling and stencils that I'd have to buy. A class that's too coarse for my
+   board, by however little, is never chosen, even if I have its tooling.
 2. The boards counted on a panel really fit, with their gaps and borders, in whole rows and columns.
    I pay for enough panels, and not one more.
 3. My parts and those bought are enough for the run and its spares. An order is one that the
@@ -27,6 +27,7 @@
 11. A run pays the whole handling fee, once, if it uses any of my parts, and otherwise none of it.
 12. With no handling fee, or a fee of 0, each part is taken in its own cheapest way, and nothing is
     added to a total.
+13. A stencil is free only if I have it for that side and the run's panel.
 
 ## Other rules
 - The cheapest class is chosen for each quantity, so the class and the panel can differ from one
@@ -37,18 +38,18 @@
 - Whole panels, spares and minimum orders are per-board costs, each on a line of its own.
 - A fraction of a cent is rounded up, once for each purchase, for each kind of soldering and for the
   rush. The cost of each board is rounded to the nearest cent.
-- In a tie, the class or price that's listed first wins, even over one whose tooling I have, and a
-  board isn't rotated.
+- In a tie, the class or price that's listed first wins, even over one whose tooling or stencils I
+  have, and a board isn't rotated.
 - In a tie between ways to take a part, a lot alone beats an offer alone, which beats a top-up. Then
   the lot that's listed first wins, and then the offer.
 - If my parts save exactly the handling fee, the run uses them, even in a top-up, and pays the fee.
 - The handling fee is read like every other amount, so a number in quotes, `"10"`, is accepted.
-- A handling fee that would take a total past 64 bits refuses only a run that has to pay it.
+- A handling fee or a stencil that would take a total past 64 bits refuses only a run that has to
+  pay for it.
 - A class makes only the exact layer counts that it prices. A 3-layer board isn't quoted as 4.
 - A run uses one class and one size of panel. Each part comes from one lot, from one offer, or from
   the whole of one lot and one offer. Two lots are never combined.
-- A stencil counts as reused only if its side has surface parts. Tooling and stencils that a run
-  doesn't use stay in `after`, ahead of the run's own.
+- A stencil counts as reused only if its side has surface parts.
 - A lot of 0 is allowed. Leftovers in its packaging take its place in the order of lots, as they do
   for a lot that a top-up has emptied. The parts in `after` are in the order of the parts list.
 - Tooling for a listed class and a listed panel is accepted even if that class has no price on that

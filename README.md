@@ -54,7 +54,7 @@ choose.
 
 | Cost | How it's worked out |
 |-|-|
-| Bare boards | A class can make a board if its `smallest` trace, spacing and drill are no larger than the board's, and it has all of the board's `processes`. Each of its `prices` is for one layer count and one panel. The least `tooling` plus whole panels wins. Boards all face one way, whichever fits more. |
+| Bare boards | A class can make a board if its `smallest` trace, spacing and drill are no larger than the board's, and it has all of the board's `processes`. Each of its `prices` is for one layer count and one panel. The least `tooling` plus whole panels plus stencils to buy wins. Boards all face one way, whichever fits more. |
 | Setups | Each side with surface parts pays for a `stencil` and a `surface_setup`. Each side with through-hole parts pays a `through_hole_setup`. |
 | Loading | A surface part is loaded once for each side that it's on. Its packaging says what that costs, and how many parts are `lost`. |
 | Handling my parts | A run that uses any of your own parts pays the `assembly` table's `handling` once, however many parts and lots it draws on. It's 0 if it's left out. The JSON calls the charge `handling`. |
@@ -75,15 +75,17 @@ A job may say what you `have`. Each field is optional, and each quantity starts 
 
     "have": {
       "tooling": [{"class": "standard", "panel": "quarter"}],
-      "stencils": ["top", "bottom"],
+      "stencils": [{"side": "top", "panel": "quarter"}, {"side": "bottom", "panel": "quarter"}],
       "parts": {"Humidity sensor": {"cut tape": 17, "tray": 4}}
     }
 
 **The tooling and the stencils must have been made for this very design.** The program can't check
 that, so leave them out if the board has changed.
 
-Tooling that you have isn't charged, so it can change which class is cheapest. A side whose stencil
-you have still pays its setup. A rush's percentage applies only to what's charged.
+A stencil is reused only for its side on its panel, whatever the class or layers, and you may have a
+side's stencil for several panels. What's reused isn't charged, so it can change which class and
+panel are cheapest. A side whose stencil you have still pays its setup. A rush's percentage applies
+only to what's charged.
 
 What you have of a part in one packaging is a *lot*. A run takes each part from one lot, from one
 offer, or from the whole of one lot topped up from one offer. The least price plus loading wins,
@@ -99,6 +101,7 @@ wins, and then the first offer.
   untouched, so that having them never costs you more. It can't if a part has no offers.
 
 Each quote's `after` is what you'll have once that run is made, ready to be the next job's `have`.
+It keeps all your tooling and stencils, in their order, followed by what's new, top before bottom.
 Spares and lost parts count as used. Leftovers join your lot in the same packaging, or else become
 the part's last lot. Empty lots, and parts with no lots, are left out.
 
@@ -116,8 +119,10 @@ class, panel or packaging that the factory doesn't list is refused, even if it w
 ## What's proved, and what's tested
 The claims are on `quote`, and src/rules.stet spells out what they mean. These are proved of every
 quote that the library returns:
-- The class supports every feature of the board, and its tooling plus panels are the cheapest.
-  Tooling is free if you have it for that class and panel, and otherwise it's charged.
+- The class supports every feature of the board, and no other class or panel is cheaper, counting
+  tooling, stencils and panels.
+- Tooling is free if you have it for that class and panel, and a stencil if you have it for that
+  side and panel. Otherwise they're charged.
 - The boards counted on a panel fit in whole rows and columns, with their gaps and borders. There
   are enough panels for the run, and not one more.
 - There's enough of each part for the run and its spares, and no other part is bought. Each order

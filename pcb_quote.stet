@@ -26,6 +26,7 @@ pub type Offer = purchasing.Offer
 pub type Quantities = pricing.Quantities
 pub type Stock = stock.Stock
 pub type Tooling = stock.Tooling
+pub type Stencil = stock.Stencil
 pub type Side = stock.Side
 pub type Lots = stock.Lots
 

@@ -4,7 +4,7 @@ import ./numbers { add }
 import ./ordinary
 import ./pricing { Plan }
 import ./purchasing { Purchase, exact_used, fits_lot }
-import ./stock { Lots, Stock, Tooling, lots_of }
+import ./stock { Lots, Stencil, Stock, Tooling, lots_of }
 
 // Whether a purchase's lot and its order have the parts that the run uses.
 spec fn can_supply(purchase: Purchase, lots: Lots) -> Bool {
@@ -82,6 +82,11 @@ fn parts_after(have: Stock, purchases: Map<Text, Purchase>) -> Map<Text, Lots> {
   parts
 }
 
+spec fn prints_with(plan: Plan, stencil: Stencil) -> Bool {
+  stencil.panel == plan.fabrication.price.panel
+    and if stencil.side == :top { plan.surface.has_top } else { plan.surface.has_bottom }
+}
+
 // Whether `after` is what the customer had, less the parts used, plus the run's tooling, stencils
 // and leftover parts.
 pub spec fn is_after(after: Stock, have: Stock, plan: Plan) -> Bool {
@@ -91,8 +96,9 @@ pub spec fn is_after(after: Stock, have: Stock, plan: Plan) -> Bool {
       == (have.tooling.has(tooling)
         or (tooling.class == made.class and tooling.panel == made.price.panel))
   })
-    and after.stencils.has(:top) == (have.stencils.has(:top) or plan.surface.has_top)
-    and after.stencils.has(:bottom) == (have.stencils.has(:bottom) or plan.surface.has_bottom)
+    and (every stencil: Stencil {
+      after.stencils.has(stencil) == (have.stencils.has(stencil) or prints_with(plan, stencil))
+    })
     and are_parts_left(after.parts, have, plan.purchases)
 }
 
@@ -104,9 +110,10 @@ pub fn stock_after(have: Stock, plan: Plan) -> Stock {
   claim if succeeds { is_after(result, have, plan) }
   claim if ordinary.stock(have) and ordinary.plan(plan) { succeeds }
 
+  panel = plan.fabrication.price.panel
   var tooling = copy have.tooling, stencils = copy have.stencils
-  tooling.add(Tooling { class: plan.fabrication.class, panel: plan.fabrication.price.panel })
-  if plan.surface.has_top { stencils.add(:top) }
-  if plan.surface.has_bottom { stencils.add(:bottom) }
+  tooling.add(Tooling { class: plan.fabrication.class, panel })
+  if plan.surface.has_top { stencils.add(Stencil { side: :top, panel }) }
+  if plan.surface.has_bottom { stencils.add(Stencil { side: :bottom, panel }) }
   Stock { tooling, stencils, parts: parts_after(have, plan.purchases) }
 }

@@ -4,7 +4,8 @@ import json { Json }
 import ./numbers { FeatureSize, Money, Positive, TooLarge, add_money, times }
 import ./ordinary
 import ./panels { Layout, Outline, Panel, best_layout, grid_fits, one_fits }
-import ./stock { Tooling }
+import ./stencils { Stencils, exact_stencils }
+import ./stock { Stock, Tooling }
 
 // The smallest features that a board has, or that a class can make.
 pub data Features { trace: FeatureSize, spacing: FeatureSize, drill: FeatureSize }
@@ -161,9 +162,14 @@ pub spec fn exact_tooling(plan: Fabrication) -> Int {
 
 pub spec fn exact_cost(plan: Fabrication) -> Int { exact_tooling(plan) + plan.panels_cost.units }
 
+// All that depends on the class and the panel.
+pub spec fn cost_with_stencils(plan: Fabrication, stencils: Stencils, have: Stock) -> Int {
+  exact_cost(plan) + exact_stencils(stencils, plan.price.panel, have)
+}
+
 // Whether a plan reuses tooling just if the customer has it, for that class and that panel.
-spec fn counts_tooling(plan: Fabrication, owned: Set<Tooling>) -> Bool {
-  plan.is_tooling_reused == owned.has(Tooling { class: plan.class, panel: plan.price.panel })
+spec fn counts_tooling(plan: Fabrication, have: Stock) -> Bool {
+  plan.is_tooling_reused == have.tooling.has(Tooling { class: plan.class, panel: plan.price.panel })
 }
 
 // Whether a plan has just enough panels for the run, and pays for each.
@@ -182,31 +188,39 @@ pub spec fn makes_run(
   plan: Fabrication,
   shop: BoardShop,
   board: Board,
-  owned: Set<Tooling>,
+  have: Stock,
   quantity: Int,
 ) -> Bool {
   shop.classes.get(plan.class) is some(class)
     and supports(class, board)
     and class.prices.has(plan.price)
-    and counts_tooling(plan, owned)
+    and counts_tooling(plan, have)
     and holds_run(plan, shop, board, quantity)
 }
 
-// Whether it also costs no more than any other class, panel and grid of boards that makes the run.
+// Whether it also costs no more, with its stencils, than any other class, panel and grid of boards
+// that makes the run.
 pub spec fn is_cheapest(
   plan: Fabrication,
   shop: BoardShop,
   board: Board,
-  owned: Set<Tooling>,
+  stencils: Stencils,
+  have: Stock,
   quantity: Int,
 ) -> Bool {
-  makes_run(plan, shop, board, owned, quantity) and every other: Fabrication {
-    if makes_run(other, shop, board, owned, quantity) { exact_cost(plan) <= exact_cost(other) }
+  makes_run(plan, shop, board, have, quantity) and every other: Fabrication {
+    if makes_run(other, shop, board, have, quantity) { is_no_dearer(plan, other, stencils, have) }
   }
 }
 
-spec fn is_no_dearer(best: Fabrication?, other: Fabrication) -> Bool {
-  best is some(plan) and exact_cost(plan) <= exact_cost(other)
+spec fn is_no_dearer(
+  best: Fabrication?,
+  other: Fabrication,
+  stencils: Stencils,
+  have: Stock,
+) -> Bool {
+  best is some(plan)
+    and cost_with_stencils(plan, stencils, have) <= cost_with_stencils(other, stencils, have)
 }
 
 // Returns none if the price is for other layers, or the board is too big for its panel.
@@ -215,14 +229,14 @@ fn BoardShop.plan_at(
   class: Str,
   price: PanelPrice,
   board: Board,
-  owned: Set<Tooling>,
+  have: Stock,
   quantity: Positive,
 ) -> Fabrication? {
   claim if succeeds { (result is not none) == has_room(price, self, board) }
   claim if succeeds and result is some(plan) {
     plan.class == class
       and plan.price == price
-      and counts_tooling(plan, owned)
+      and counts_tooling(plan, have)
       and holds_run(plan, self, board, quantity)
   }
 
@@ -230,9 +244,9 @@ fn BoardShop.plan_at(
     every other: Fabrication {
       if other.class == class
           and other.price == price
-          and counts_tooling(other, owned)
+          and counts_tooling(other, have)
           and holds_run(other, self, board, quantity) {
-        is_no_dearer(result, other)
+        result is some(plan) and exact_cost(plan) <= exact_cost(other)
       }
     }
   }
@@ -261,7 +275,7 @@ fn BoardShop.plan_at(
   Fabrication {
     class,
     price,
-    is_tooling_reused: owned.has(Tooling { class, panel: price.panel }),
+    is_tooling_reused: have.tooling.has(Tooling { class, panel: price.panel }),
     layout,
     panels,
     panels_cost: times(price.per_panel, panels),
@@ -289,23 +303,30 @@ internal fn Fabrication.tooling_cost(self) -> Money {
 
 fn Fabrication.cost(self) -> Money { add_money(@tooling_cost(), @panels_cost) }
 
-// Returns the way with the least cost of tooling plus panels, and of those, the first that's
-// listed. Tooling that's `owned` costs nothing.
+fn Fabrication.cents_with(self, stencils: Stencils, have: Stock) -> i128 {
+  stencils.cents_on(@price.panel, have) + @cost().units
+}
+
+// Returns the way with the least cost of tooling, stencils and panels, and of those, the first
+// that's listed. The tooling and stencils that the customer has cost nothing.
 internal fn BoardShop.cheapest(
   self,
   board: Board,
-  owned: Set<Tooling>,
+  stencils: Stencils,
+  have: Stock,
   quantity: Positive,
 ) -> Fabrication {
-  claim if succeeds { makes_run(result, self, board, owned, quantity) }
+  claim if succeeds { makes_run(result, self, board, have, quantity) }
   claim if succeeds {
     every other: Fabrication {
-      if makes_run(other, self, board, owned, quantity) { exact_cost(result) <= exact_cost(other) }
+      if makes_run(other, self, board, have, quantity) {
+        is_no_dearer(result, other, stencils, have)
+      }
     }
   }
 
   claim if fails NoClass(_) {
-    every other: Fabrication { not makes_run(other, self, board, owned, quantity) }
+    every other: Fabrication { not makes_run(other, self, board, have, quantity) }
   }
 
   claim if fails NoClass(refusal) { not can_make(self, board) and explains(refusal, self, board) }
@@ -317,25 +338,35 @@ internal fn BoardShop.cheapest(
   var best: Fabrication? = none
   for name, class in @classes {
     invariant every other: Fabrication {
-      if makes_run(other, self, board, owned, quantity) and not _rest.has(other.class) {
-        is_no_dearer(best, other)
+      if makes_run(other, self, board, have, quantity) and not _rest.has(other.class) {
+        is_no_dearer(best, other, stencils, have)
       }
+    }
+
+    invariant best is not none or every done, tried in @classes {
+      _rest.has(done)
+        or not (supports(tried, board) and tried.prices.any(price => has_room(price, self, board)))
     }
 
     if class.missing_feature(board) is not none { continue }
     spec earlier = best
     for at, price in class.prices {
-      invariant if earlier is some(plan) { is_no_dearer(best, plan) }
+      invariant best is not none or not class.prices[..at].any(row => has_room(row, self, board))
+      invariant if earlier is some(plan) { is_no_dearer(best, plan, stencils, have) }
       invariant every other: Fabrication {
         if other.class == name
             and class.prices[..at].has(other.price)
-            and makes_run(other, self, board, owned, quantity) {
-          is_no_dearer(best, other)
+            and makes_run(other, self, board, have, quantity) {
+          is_no_dearer(best, other, stencils, have)
         }
       }
 
-      plan = @plan_at(name, price, board, owned, quantity) else continue
-      if best is some(rival) and rival.cost() <= plan.cost() { continue }
+      plan = @plan_at(name, price, board, have, quantity) else continue
+      if best is some(rival)
+          and rival.cents_with(stencils, have) <= plan.cents_with(stencils, have) {
+        continue
+      }
+
       best = plan
     }
   }

@@ -35,8 +35,10 @@ const shop = BoardShop {
   ]),
 }
 
+const no_stencils = Stencils { needs_top: false, needs_bottom: false, price: 25 }
+
 test "a feature that's exactly at a class's limit is supported" {
-  plan = shop.cheapest(board, Set(), 5)
+  plan = shop.cheapest(board, no_stencils, Stock {}, 5)
   expect (plan.class, plan.panels, plan.panels_cost) == ("standard", 2, 20)
 }
 
@@ -51,13 +53,14 @@ test "one feature is enough to need a finer class" {
     Board { ..board, processes: ["via in pad"] },
     Board { ..board, layers: 4 },
   )
-  expect shop.cheapest(demanding, Set(), 5).class == "fine"
+  expect shop.cheapest(demanding, no_stencils, Stock {}, 5).class == "fine"
 }
 
 test "dearer tooling pays off in a larger run, and a tie goes to the first class" {
-  expect shop.cheapest(board, Set(), 28).class == "standard"  // 90.00 against 100.00
-  expect shop.cheapest(board, Set(), 29).class == "fine"      // Both cost 100.00.
-  expect shop.cheapest(board, Set(), 64).class == "fine"      // 140.00 against 180.00
+  // 90.00 against 100.00
+  expect shop.cheapest(board, no_stencils, Stock {}, 28).class == "standard"
+  expect shop.cheapest(board, no_stencils, Stock {}, 29).class == "fine"  // Both cost 100.00.
+  expect shop.cheapest(board, no_stencils, Stock {}, 64).class == "fine"  // 140.00 against 180.00
 }
 
 test "a tie within a class goes to its first price" {
@@ -65,37 +68,44 @@ test "a tie within a class goes to its first price" {
   var tied = copy shop
   tied.classes["standard"].prices =
     [first, second].map(panel => PanelPrice { layers: 2, panel, tooling: 20, per_panel: 10 })
-  expect tied.cheapest(board, Set(), 4).price.panel == first
+  expect tied.cheapest(board, no_stencils, Stock {}, 4).price.panel == first
 }
 
-fn tooling(class: Str, panel: Str) -> Set<Tooling> { Set.of([Tooling { class, panel }]) }
+fn tooling(class: Str, panel: Str) -> Stock {
+  Stock { tooling: Set.of([Tooling { class, panel }]) }
+}
 
 test "tooling that I have can make a dearer class the cheapest" {
-  plan = shop.cheapest(board, tooling("fine", "large"), 5)
+  plan = shop.cheapest(board, no_stencils, tooling("fine", "large"), 5)
   expect (plan.class, plan.is_tooling_reused, plan.cost()) == ("fine", true, 20)
 }
 
 test "tooling that I have is passed over if its panels cost more, or as much as an earlier class" {
   owned = tooling("standard", "small")
-  expect shop.cheapest(board, owned, 36).class == "standard"  // 90.00 against 120.00
-  expect shop.cheapest(board, owned, 45).class == "fine"      // Both cost 120.00.
-  expect not shop.cheapest(board, owned, 45).is_tooling_reused
+  expect shop.cheapest(board, no_stencils, owned, 36).class == "standard"  // 90.00 against 120.00
+  expect shop.cheapest(board, no_stencils, owned, 45).class == "fine"      // Both cost 120.00.
+  expect not shop.cheapest(board, no_stencils, owned, 45).is_tooling_reused
 }
 
 test "tooling is reused only if both its class and its panel match" {
   owned = each(tooling("fine", "small"), tooling("standard", "large"))
   quantity: Positive = each(5, 64)
-  expect shop.cheapest(board, owned, quantity) == shop.cheapest(board, Set(), quantity)
+  expect shop.cheapest(board, no_stencils, owned, quantity)
+    == shop.cheapest(board, no_stencils, Stock {}, quantity)
 }
 
 fn refusal(impossible: Board) -> Text {
-  _ = shop.cheapest(impossible, Set(), 5) catch e { return "{e}" }
+  _ = shop.cheapest(impossible, no_stencils, Stock {}, 5) catch e { return "{e}" }
   "accepted"
 }
 
 test "a factory with no classes says so" {
-  expect BoardShop { ..shop, classes: Map() }.cheapest(board, Set(), 5) fails NoClass(reason)
-    and "{reason}" == "the factory lists no classes"
+  expect BoardShop { ..shop, classes: Map() }.cheapest(
+    board,
+    no_stencils,
+    Stock {},
+    5,
+  ) fails NoClass(reason) and "{reason}" == "the factory lists no classes"
 }
 
 test "a refusal says what stops each class" {
@@ -114,7 +124,7 @@ test "a refusal says what stops each class" {
 
 test "a class whose large panel is for other layers isn't said to have none" {
   long = Board { ..board, size: Outline { width: 150, height: 50 } }
-  expect shop.cheapest(long, Set(), 5).class == "fine"
+  expect shop.cheapest(long, no_stencils, Stock {}, 5).class == "fine"
   expect not refusal(Board { ..long, layers: 4 }).contains("fine has no panel that's large enough;")
 }
 
@@ -169,7 +179,8 @@ test "a refusal's words are true" (rows: [(Layers, Bool)?; 3], layers: Layers, s
   ] {
     _ = BoardShop { ..shop, classes: Map.of_pairs([("it", class)]) }.cheapest(
       wanted,
-      Set(),
+      no_stencils,
+      Stock {},
       5,
     ) catch e {
       expect is_true("{e}".trim_prefix("no class can make this board: it "), class, wanted)

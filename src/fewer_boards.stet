@@ -8,14 +8,20 @@ pub proof fn fewer_cost_no_more(few: Quote, many: Quote, job: Job, factory: Fact
   claim few.total <= many.total
 
   boards_cost_no_more(
-    few.fabrication, few.quantity, many.fabrication, many.quantity, factory.fabrication, job.board,
-    job.have.tooling,
+    few.fabrication,
+    few.quantity,
+    many.fabrication,
+    many.quantity,
+    factory.fabrication,
+    job.board,
+    stencils_of(plan_of(few), factory),
+    job.have,
   )
   parts_cost_no_more(
     few.purchases, few.quantity, many.purchases, many.quantity, job.parts, job.have,
     factory.assembly,
   )
-  work_costs_no_more(plan_of(few), plan_of(many), job, factory)
+  work_costs_no_more(plan_of(few), job.have, plan_of(many), job, factory)
   if rush_of(job, factory) is some(rush) {
     percent_rises(
       rush.percent,
@@ -32,12 +38,13 @@ proof fn boards_cost_no_more(
   many: Positive,
   shop: BoardShop,
   board: Board,
-  owned: Set<Tooling>,
+  stencils: Stencils,
+  have: Stock,
 ) {
-  require is_cheapest(small, shop, board, owned, few),
-    makes_run(large, shop, board, owned, many),
+  require is_cheapest(small, shop, board, stencils, have, few),
+    makes_run(large, shop, board, have, many),
     few <= many
-  claim exact_cost(small) <= exact_cost(large)
+  claim cost_with_stencils(small, stencils, have) <= cost_with_stencils(large, stencils, have)
 
   // The larger run's plan would do, without the panels that the smaller doesn't need.
   panels = (few + large.layout.boards - 1) / large.layout.boards
@@ -45,7 +52,7 @@ proof fn boards_cost_no_more(
   cents = panels * large.price.per_panel.units
   prove 0 <= cents <= large.panels_cost.units
   trimmed = Fabrication { ..large, panels, panels_cost: Money.units(cents) }
-  prove makes_run(trimmed, shop, board, owned, few)
+  prove makes_run(trimmed, shop, board, have, few)
 }
 
 // A larger run's lot and order, put to a smaller need.
@@ -109,10 +116,15 @@ proof fn parts_cost_no_more(
   prove trimmed.sum(exact_outlay) <= large.values().sum(exact_outlay)
 }
 
-proof fn work_costs_no_more(few: Plan, many: Plan, job: Job, factory: Factory) {
-  require few.quantity <= many.quantity, exact_cost(few.fabrication) <= exact_cost(many.fabrication)
+// `few` starts from `have`, and `many` from what the job has.
+proof fn work_costs_no_more(few: Plan, have: Stock, many: Plan, job: Job, factory: Factory) {
+  require few.quantity <= many.quantity
+  require cost_with_stencils(few.fabrication, stencils_of(few, factory), have)
+    <= cost_with_stencils(many.fabrication, stencils_of(many, factory), job.have)
   require few.surface == many.surface, few.through_hole == many.through_hole
-  require many.reused_stencils <= few.reused_stencils <= few.surface.sides
+  require is_work(few.surface, job.parts.values(), factory.assembly, :surface)
+  require few.reused_stencils == reusable_stencils(few, have)
+  require many.reused_stencils == reusable_stencils(many, job.have)
   claim 0 <= all_work(few, job, factory) <= all_work(many, job, factory)
 
   sum_le(

@@ -6,7 +6,7 @@ part of rules
 // Whether `more` has all the tooling, stencils and lots of `less`, with no lot smaller.
 pub spec fn has_all(more: Stock, less: Stock) -> Bool {
   (every tooling in less.tooling { more.tooling.has(tooling) })
-    and (every side in less.stencils { more.stencils.has(side) })
+    and (every stencil in less.stencils { more.stencils.has(stencil) })
     and every name, lots in less.parts { has_all_lots(lots_of(more, name), lots) }
 }
 
@@ -25,14 +25,20 @@ pub proof fn more_costs_no_more(rich: Quote, richer: Job, poor: Quote, job: Job,
   claim rich.total <= poor.total
 
   more_tooling_costs_no_more(
-    rich.fabrication, richer.have, poor.fabrication, job.have, factory.fabrication, job.board,
+    rich.fabrication,
+    richer.have,
+    poor.fabrication,
+    job.have,
+    factory.fabrication,
+    job.board,
+    stencils_of(plan_of(poor), factory),
     poor.quantity,
   )
   more_parts_cost_no_more(
     rich.purchases, richer.have, poor.purchases, job.have, job.parts, factory.assembly,
     poor.quantity,
   )
-  work_costs_no_more(plan_of(rich), plan_of(poor), job, factory)
+  work_costs_no_more(plan_of(rich), richer.have, plan_of(poor), job, factory)
   if rush_of(job, factory) is some(rush) {
     percent_rises(
       rush.percent,
@@ -49,16 +55,17 @@ proof fn more_tooling_costs_no_more(
   less: Stock,
   shop: BoardShop,
   board: Board,
+  stencils: Stencils,
   quantity: Positive,
 ) {
-  require is_cheapest(rich, shop, board, more.tooling, quantity),
-    makes_run(poor, shop, board, less.tooling, quantity),
+  require is_cheapest(rich, shop, board, stencils, more, quantity),
+    makes_run(poor, shop, board, less, quantity),
     has_all(more, less)
-  claim exact_cost(rich) <= exact_cost(poor)
+  claim cost_with_stencils(rich, stencils, more) <= cost_with_stencils(poor, stencils, less)
 
-  // The same class and panel would do, and their tooling might now be free.
+  // The same class and panel would do, and their tooling and stencils might now be free.
   is_tooling_reused = more.tooling.has(Tooling { class: poor.class, panel: poor.price.panel })
-  prove makes_run(Fabrication { ..poor, is_tooling_reused }, shop, board, more.tooling, quantity)
+  prove makes_run(Fabrication { ..poor, is_tooling_reused }, shop, board, more, quantity)
 }
 
 proof fn more_parts_cost_no_more(

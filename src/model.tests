@@ -10,7 +10,7 @@ import ./numbers { Clearance, FeatureSize, Length, Money, Percent, Positive, Uni
 import ./panels { Layout, Outline, Panel }
 import ./pricing { Factory, Job, Plan, Rush, TestPrice }
 import ./purchasing { Need, Offer, Packaging, Purchase }
-import ./stock { Lots, Side, Stock, Tooling }
+import ./stock { Lots, Side, Stencil, Stock, Tooling }
 
 // The numbers are small, so that ties, exact fits and refusals are all common.
 type Few = Int where 0 <= it <= 3
@@ -42,7 +42,9 @@ data PartSample {
 type Sides = top | bottom | both
 
 // There's a flag for each of the three classes on each of the two panels, and lots for each part.
-data StockSample { tooling: [Bool; 6], stencils: [Side?; 2], lots: [[LotSample?; 2]; 4] }
+data StockSample { tooling: [Bool; 6], stencils: [StencilSample?; 4], lots: [[LotSample?; 2]; 4] }
+
+data StencilSample { side: Side, panel: Int where 0 <= it <= 1 }
 
 data LotSample { is_reel: Bool, tens: Int where 0 <= it <= 40, ones: Int where 0 <= it <= 9 }
 
@@ -93,7 +95,11 @@ fn PartSample.part(self) -> Part {
 }
 
 fn StockSample.stock(self, parts: Map<Text, Part>) -> Stock {
-  var have = Stock { stencils: Set.of(@stencils.filter_map(side => side)) }
+  var have = Stock {}
+  for stencil in @stencils.filter_map(stencil => stencil) {
+    have.stencils.add(Stencil { side: stencil.side, panel: "{stencil.panel}" })
+  }
+
   for at, is_owned in @tooling {
     if is_owned {
       have.tooling.add(Tooling { class: "{at / 2}", panel: "{at % 2}" })
@@ -337,17 +343,27 @@ fn stencils_for(surface: Work) -> List<Side> {
   Side.all.filter(side => if side == :top { surface.has_top } else { surface.has_bottom })
 }
 
+fn new_stencils(surface: Work, way: Fabrication, have: Stock) -> List<Stencil> {
+  stencils_for(surface)
+    .map(side => Stencil { side, panel: way.price.panel })
+    .filter(needed => have.stencils.all(mine => mine != needed))
+}
+
 // Returns none if the board can't be made.
 fn model_plan(job: Job, factory: Factory, quantity: Positive) -> Plan? {
   line = factory.assembly
   ways = ways_to_make(job.board, job.have, factory.fabrication, quantity)
   surface = count_work(job, line, :surface)
+  best = try ways.min_by(way => {
+    tooling_charge(way) + line.stencil * new_stencils(surface, way, job.have).size + way.panels_cost
+  })
+
   Plan {
     quantity,
-    fabrication: try ways.min_by(way => tooling_charge(way) + way.panels_cost),
+    fabrication: best,
     surface,
     through_hole: count_work(job, line, :through_hole),
-    reused_stencils: stencils_for(surface).count(side => job.have.stencils.has(side)),
+    reused_stencils: surface.sides - new_stencils(surface, best, job.have).size,
     purchases: model_purchases(job, line, quantity),
   }
 }
@@ -356,7 +372,7 @@ fn model_after(plan: Plan, have: Stock) -> Stock {
   made = Tooling { class: plan.fabrication.class, panel: plan.fabrication.price.panel }
   var after = Stock {
     tooling: Set.of(have.tooling.keys() + [made]),
-    stencils: Set.of(have.stencils.keys() + stencils_for(plan.surface)),
+    stencils: Set.of(have.stencils.keys() + new_stencils(plan.surface, plan.fabrication, have)),
   }
 
   for name, order in plan.purchases {
@@ -388,10 +404,9 @@ fn model_items(plan: Plan, job: Job, factory: Factory) -> (List<Item>, List<Item
   placed = orders.sum(order => cost_after_mine(order.need.placed, order))
   needed = orders.sum(order => cost_after_mine(order.need.placed + order.spares, order))
   bought = orders.sum(order => order.cost)
-  new_stencils = stencils_for(plan.surface).count(side => not job.have.stencils.has(side))
   var one_time: List<Item> = [
     item(:tooling, tooling_charge(plan.fabrication)),
-    item(:stencils, line.stencil * new_stencils),
+    item(:stencils, line.stencil * new_stencils(plan.surface, plan.fabrication, job.have).size),
     item(:surface_setup, line.surface_setup * plan.surface.sides),
     item(:through_hole_setup, line.through_hole_setup * plan.through_hole.sides),
     item(:loading, loading),

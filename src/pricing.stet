@@ -82,6 +82,8 @@ fn Factory.check_names(self, have: Stock) {
     _ = listed(@fabrication.panels, :panel, tooling.panel)
   }
 
+  for stencil in have.stencils { _ = listed(@fabrication.panels, :panel, stencil.panel) }
+
   for _, lots in have.parts {
     for packaging, _ in lots { _ = listed(@assembly.packagings, :packaging, packaging) }
   }
@@ -108,14 +110,15 @@ pub fn quote_run(job: Job, factory: Factory, quantity: Positive) -> Quote {
   claim if is_ordinary { never fails TooLarge }
 
   factory.check_names(job.have)
-  bare_boards = factory.fabrication.cheapest(job.board, job.have.tooling, quantity)
+  stencils = factory.assembly.stencils_for(job.parts)
+  bare_boards = factory.fabrication.cheapest(job.board, stencils, job.have, quantity)
   surface = factory.assembly.work(job.parts, :surface)
   plan = Plan {
     quantity,
     fabrication: bare_boards,
     surface,
     through_hole: factory.assembly.work(job.parts, :through_hole),
-    reused_stencils: surface.sides_among(job.have.stencils),
+    reused_stencils: stencils.reused_on(bare_boards.price.panel, job.have),
     purchases: factory.assembly.supply_run(job.parts, job.have, quantity),
   }
 

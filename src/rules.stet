@@ -10,14 +10,15 @@ import ./assembly {
 }
 import ./bill { Charge, Line }
 import ./fabrication {
-  Board, BoardShop, Fabrication, exact_cost, exact_tooling, is_cheapest, makes_run,
+  Board, BoardShop, Fabrication, cost_with_stencils, exact_tooling, is_cheapest, makes_run,
 }
 import ./lookup { Unlisted }
 import ./numbers { Money, Percent, Positive, exact_percent, exact_price, is_nearest_share }
 import ./ordinary
 import ./purchasing { Need, Purchase, exact_outlay, exact_used, lists_lots }
 import ./pricing { Factory, Job, Plan, Quote, Rush }
-import ./stock { Lots, Stock, Tooling, lots_of }
+import ./stencils { Stencils }
+import ./stock { Lots, Stencil, Stock, Tooling, lots_of }
 
 // What holds of every quote. Each cost is on its own line of the right bill, with no other lines.
 pub spec fn is_sound(run: Quote, job: Job, factory: Factory) -> Bool {
@@ -36,19 +37,28 @@ spec fn plan_of(run: Quote) -> Plan {
   Plan { quantity, fabrication, surface, through_hole, reused_stencils, purchases }
 }
 
-// The bare boards and the parts are the cheapest that will do, and all the work is counted.
+// The bare boards with their stencils, and the parts, are the cheapest that will do, and all the
+// work is counted.
 pub spec fn is_planned(plan: Plan, job: Job, factory: Factory) -> Bool {
-  is_cheapest(plan.fabrication, factory.fabrication, job.board, job.have.tooling, plan.quantity)
+  stencils = stencils_of(plan, factory)
+  is_cheapest(plan.fabrication, factory.fabrication, job.board, stencils, job.have, plan.quantity)
     and is_best_supply(plan.purchases, job.parts, job.have, factory.assembly, plan.quantity)
     and is_work(plan.surface, job.parts.values(), factory.assembly, :surface)
     and is_work(plan.through_hole, job.parts.values(), factory.assembly, :through_hole)
-    and plan.reused_stencils == reusable_stencils(plan.surface, job.have)
+    and plan.reused_stencils == reusable_stencils(plan, job.have)
 }
 
-// A stencil is reused if the customer has it, and its side has surface parts.
-spec fn reusable_stencils(surface: Work, have: Stock) -> Int {
-  top = if surface.has_top and have.stencils.has(:top) { 1 } else { 0 }
-  bottom = if surface.has_bottom and have.stencils.has(:bottom) { 1 } else { 0 }
+spec fn stencils_of(plan: Plan, factory: Factory) -> Stencils {
+  Work { has_top, has_bottom, .. } = plan.surface
+  Stencils { needs_top: has_top, needs_bottom: has_bottom, price: factory.assembly.stencil }
+}
+
+// A stencil is reused if the customer has it for the run's panel, and its side has surface parts.
+spec fn reusable_stencils(plan: Plan, have: Stock) -> Int {
+  Work { has_top, has_bottom, .. } = plan.surface
+  panel = plan.fabrication.price.panel
+  top = if has_top and have.stencils.has(Stencil { side: :top, panel }) { 1 } else { 0 }
+  bottom = if has_bottom and have.stencils.has(Stencil { side: :bottom, panel }) { 1 } else { 0 }
   top + bottom
 }
 
@@ -186,7 +196,8 @@ pub spec fn stock_lacks(have: Stock, missing: Unlisted, factory: Factory) -> Boo
     :class => not shop.classes.has(missing.name)
       and any tooling in have.tooling { tooling.class == missing.name }
     :panel => not shop.panels.has(missing.name)
-      and any tooling in have.tooling { tooling.panel == missing.name }
+      and ((any tooling in have.tooling { tooling.panel == missing.name })
+        or any stencil in have.stencils { stencil.panel == missing.name })
     :packaging => not factory.assembly.packagings.has(missing.name)
       and any _, lots in have.parts { lots.has(missing.name) }
     :package | :test | :rush => false
@@ -204,6 +215,7 @@ pub spec fn is_all_listed(job: Job, factory: Factory) -> Bool {
 pub spec fn lists_stock(have: Stock, factory: Factory) -> Bool {
   shop = factory.fabrication
   (every _, lots in have.parts { lists_lots(lots, factory.assembly.packagings) })
+    and (every stencil in have.stencils { shop.panels.has(stencil.panel) })
     and every tooling in have.tooling {
       shop.classes.has(tooling.class) and shop.panels.has(tooling.panel)
     }

@@ -7,12 +7,14 @@ pub data Tooling { class: Text, panel: Text }
 
 pub type Side = top | bottom
 
+pub data Stencil { side: Side, panel: Text }
+
 // How many there are of one part, by packaging. Each entry is a lot.
 pub type Lots = Map<Text, Count>
 
 pub data Stock {
   tooling: Set<Tooling> = Set(),
-  stencils: Set<Side> = Set(),
+  stencils: Set<Stencil> = Set(),
   parts: Map<Text, Lots> = Map(),
 }
 

@@ -66,8 +66,11 @@ test "tooling for an unlisted class or panel is refused" {
   }
 }
 
+const tooling_and_stencil = `{"tooling": [{"class": "standard", "panel": "quarter"}], `
+  + `"stencils": [{"side": "top", "panel": "quarter"}]}`
+
 test "a side whose stencil I have still pays for its setup" {
-  runs = having(`{"tooling": [{"class": "standard", "panel": "quarter"}], "stencils": ["top"]}`)
+  runs = having(tooling_and_stencil)
   expect totals(runs) == [497.34, 585.64, 2781.9]
   for run in runs {
     expect (run.fabrication.class, run.reused_stencils) == ("standard", 1)
@@ -77,11 +80,53 @@ test "a side whose stencil I have still pays for its setup" {
 }
 
 test "a stencil for a side with no surface parts saves nothing" {
-  var job = example(`{"stencils": ["bottom"]}`)
+  var job = example(`{"stencils": [{"side": "bottom", "panel": "quarter"}]}`)
   job.parts["100 nF capacitor"].bottom = 0
   job.parts["Debug header"].bottom = 1
   run = priced(job)[0]
   expect (run.reused_stencils, charged(run, :stencils)) == (0, 25)
+}
+
+fn stencils_after(run: Quote) -> Text {
+  run.after.stencils.map(stencil => "{stencil.side.name} {stencil.panel}").join(", ")
+}
+
+test "each side's stencil is reused only on its own panel" {
+  runs = having(
+    `{"stencils": [{"side": "top", "panel": "quarter"}, {"side": "bottom", "panel": "full"}]}`
+  )
+  expect totals(runs) == [600.84, 689.14, 2862.4]
+  expect runs.all(run => run.reused_stencils == 1)
+  expect stencils_after(runs[2]) == "top quarter, bottom full, top full"
+}
+
+const full_stencils =
+  `{"stencils": [{"side": "top", "panel": "full"}, {"side": "bottom", "panel": "full"}]}`
+
+test "stencils that I have can change the class" {
+  runs = priced(Job { ..example(full_stencils), quantities: [75, 100, 101] })
+  expect totals(runs) == [1266.26, 1500.98, 1607.52]
+  expect runs.map(run => run.fabrication.class) == ["standard", "advanced", "standard"]
+}
+
+fn with_stencil_price(price: Money, job: Job) -> List<Quote> {
+  var factory = json.decode_strict<Factory>(factory_bytes)
+  factory.assembly.stencil = price
+  quote(job, factory)
+}
+
+test "a tie goes to the first class, even over one whose stencils I have" {
+  job = Job { ..example(full_stencils), quantities: [100] }
+  runs = with_stencil_price(15, job) + with_stencil_price(15.01, job)
+  expect totals(runs) == [1500.98, 1500.98]
+  expect runs.map(run => run.fabrication.class) == ["standard", "advanced"]
+  expect runs.map(run => run.reused_stencils) == [0, 2]
+}
+
+test "the largest price for a stencil is refused only if one has to be bought" {
+  most = Money.units(Int.max_value())
+  expect with_stencil_price(most, example(full_stencils)).all(run => run.reused_stencils == 2)
+  expect with_stencil_price(most, example("\{}")) fails TooLarge {}
 }
 
 fn part_lines(run: Quote) -> List<Money> {
@@ -144,10 +189,10 @@ test "a part with no offers comes from the one lot that covers the run" {
   expect priced(scarce([5, 6])) fails TooFew { part: "Microcontroller", boards: 6 }
 }
 
-const after_five =
-  `{"tooling":[{"class":"standard","panel":"quarter"}],"stencils":["top","bottom"],`
-    + `"parts":{"Humidity sensor":{"cut tape":17},"100 nF capacitor":{"cut tape":6},`
-    + `"10 k resistor":{"reel":9940},"Debug header":{"bulk":14}}}`
+const after_five = `{"tooling":[{"class":"standard","panel":"quarter"}],`
+  + `"stencils":[{"side":"top","panel":"quarter"},{"side":"bottom","panel":"quarter"}],`
+  + `"parts":{"Humidity sensor":{"cut tape":17},"100 nF capacitor":{"cut tape":6},`
+  + `"10 k resistor":{"reel":9940},"Debug header":{"bulk":14}}}`
 
 test "a first run leaves its tooling, its stencils and its leftover parts" {
   runs = priced(json.decode_strict<Job>(job_bytes))
@@ -170,6 +215,7 @@ test "a second run on another panel pays for new stencils" {
   expect totals(runs) == [410.89, 3907.63, 9301.55]
   expect runs.map(run => run.fabrication.class) == ["standard", "standard", "advanced"]
   expect runs.map(run => run.reused_stencils) == [2, 2, 0]
+  expect stencils_after(runs[2]) == "top quarter, bottom quarter, top full, bottom full"
 }
 
 test "tooling that isn't used is kept, with the run's own" {
@@ -234,8 +280,7 @@ test "a through-hole lot is handled, though it isn't loaded" {
 }
 
 test "my tooling and stencils aren't handled" {
-  have = `{"tooling": [{"class": "standard", "panel": "quarter"}], "stencils": ["top"]}`
-  runs = with_fee(10, example(have))
+  runs = with_fee(10, example(tooling_and_stencil))
   expect fees(runs) == [0, 0, 0]
   expect totals(runs) == [497.34, 585.64, 2781.9]
 }

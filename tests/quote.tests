@@ -175,6 +175,12 @@ test "a board that no class can make is refused, with each class's shortfall" {
   ) and reason.shortfalls["standard"] == :layers
 }
 
+test "a board that can't be made is refused ahead of an unlisted package" {
+  var wrong = Job { ..job, board: Board { ..job.board, layers: 4 } }
+  wrong.parts["capacitor"].package = "0201"
+  expect quote(wrong, factory) fails NoClass(_)
+}
+
 test "a factory that's built in code can't hold two prices for the same layers and panel" {
   sim.allow_panics(1)
   way = each(0..3)

@@ -84,7 +84,8 @@ test "the JSON has all of each quote, even a charge that comes to nothing" with 
   expect outcome.stdout.contains(`"stencils"`)
 }
 
-const some_stock = `{"tooling": [{"class": "standard", "panel": "quarter"}], "stencils": ["top"], `
+const some_stock = `{"tooling": [{"class": "standard", "panel": "quarter"}], `
+  + `"stencils": [{"side": "top", "panel": "quarter"}], `
   + `"parts": {"Microcontroller": {"cut tape": 8}}}`
 
 test "the report shows what's reused, and what's left" with scenarios {
@@ -307,8 +308,16 @@ test "a mistake in what I have exits with 2, and names any part at fault" with s
       `{"parts": {"Humidity sensor": {}, "Humidity sensor": {}}}`,
       sensor + ": line 37: appears twice",
     ),
-    (`{"stencils": ["top", "top"]}`, `"have.stencils[1]": appears twice`),
-    (`{"stencils": ["left"]}`, `"have.stencils[0]": must be top or bottom`),
+    (
+      `{"stencils": [{"side": "top", "panel": "quarter"}, {"side": "top", "panel": "quarter"}]}`,
+      `"have.stencils[1]": appears twice`,
+    ),
+    (
+      `{"stencils": [{"side": "left", "panel": "quarter"}]}`,
+      `"have.stencils[0].side": must be top or bottom`,
+    ),
+    (`{"stencils": ["top", "bottom"]}`, `"have.stencils[0]": must be an object`),
+    (`{"stencils": [{"side": "top"}]}`, `"have.stencils[0].panel": is needed`),
     (
       `{"tooling": [{"class": "a", "panel": "b"}, {"panel": "b", "class": "a"}]}`,
       `"have.tooling[1]": appears twice`,
@@ -322,6 +331,7 @@ test "a name in what I have that the factory doesn't list exits with 1" with sce
     (`{"parts": {"Humidity sensor": {"tube": 17}}}`, `packaging called "tube"`),
     (`{"tooling": [{"class": "premium", "panel": "quarter"}]}`, `class called "premium"`),
     (`{"tooling": [{"class": "standard", "panel": "half"}]}`, `panel called "half"`),
+    (`{"stencils": [{"side": "top", "panel": "half"}]}`, `panel called "half"`),
   )
   expect run_having(have) == refused(1, "the factory lists no {message}")
 }
