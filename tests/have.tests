@@ -218,6 +218,15 @@ test "a second run on another panel pays for new stencils" {
   expect stencils_after(runs[2]) == "top quarter, bottom quarter, top full, bottom full"
 }
 
+test "a second run with other layers pays for new tooling" {
+  var first = example("\{}")
+  first.board.layers = 2
+  have = Stock { tooling: priced(first)[0].after.tooling }
+  runs = priced(Job { ..example("\{}"), have })
+  expect totals(runs) == usual_totals
+  expect runs.all(run => not run.fabrication.is_tooling_reused)
+}
+
 test "tooling that isn't used is kept, with the run's own" {
   runs = having(`{"tooling": [{"class": "economy", "panel": "quarter"}]}`)
   expect runs.map(run => run.after.tooling.map(made => "{made.class} {made.panel}").join(", ")) == [
