@@ -536,21 +536,22 @@ fn Reorder.job(self, sample: Sample, have: Stock) -> Job {
   Job { ..Sample { ..sample, has_four_layers: @has_four_layers }.job([@quantity]), have }
 }
 
-// This keeps the factory's own record of the stencils that it has cut.
+// This keeps the factory's own record of the tooling and stencils that it has made.
 test "a reorder pays for just what isn't made yet, at the least cost" (
   sample: Sample,
   reorders: [Reorder; 6],
 ) {
   factory = sample.factory()
-  var have = Stock {}, cut = Set<(Side, Text)>()
+  var have = Stock {}, tooled = Set<(Text, PanelPrice)>(), cut = Set<(Side, Text)>()
   for reorder in reorders {
     job = reorder.job(sample, have)
     run = (quote(job, factory) catch NoClass(_) { continue })[0]
     sides = stencils_for(count_work(job, factory.assembly, :surface))
-    ways = ways_to_make(job.board, have, factory.fabrication, run.quantity)
+    ways = ways_to_make(job.board, Stock {}, factory.fabrication, run.quantity)
     invoices = ways.map(way => {
+      tooling: Money = if tooled.has((way.class, way.price)) { 0 } else { way.price.tooling }
       uncut = sides.count(side => not cut.has((side, way.price.panel)))
-      tooling_charge(way) + factory.assembly.stencil * uncut + way.panels_cost
+      tooling + factory.assembly.stencil * uncut + way.panels_cost
     })
 
     Fabrication { class, price, .. } = run.fabrication
@@ -561,6 +562,7 @@ test "a reorder pays for just what isn't made yet, at the least cost" (
     expect quoted == invoices[chosen]
     expect invoices.min() == quoted
 
+    tooled.add((class, price))
     for side in sides { cut.add((side, price.panel)) }
     have = run.after
   }
