@@ -27,7 +27,8 @@
 11. A run pays the whole handling fee, once, if it uses any of my parts, and otherwise none of it.
 12. With no handling fee, or a fee of 0, each part is taken in its own cheapest way, and nothing is
     added to a total.
-13. A stencil is free only if I have it for that side and the run's panel.
+13. Tooling is free only if I have it for the run's class, panel and layers, and a stencil only if I
+    have it for that side and the run's panel.
 
 ## Other rules
 - The cheapest class is chosen for each quantity, so the class and the panel can differ from one

@@ -74,18 +74,20 @@ Two parts are never merged, so each pays for its own minimum order, spares and l
 A job may say what you `have`. Each field is optional, and each quantity starts from all of it.
 
     "have": {
-      "tooling": [{"class": "standard", "panel": "quarter"}],
+      "tooling": [{"class": "standard", "panel": "quarter", "layers": 4}],
       "stencils": [{"side": "top", "panel": "quarter"}, {"side": "bottom", "panel": "quarter"}],
       "parts": {"Humidity sensor": {"cut tape": 17, "tray": 4}}
     }
 
-**The tooling and the stencils must have been made for this very design.** The program can't check
-that, so leave them out if the board has changed.
+**The tooling and the stencils must have been made for this very design.** The program can't
+detect any change to a design but its layer count, so leave them out if the board has changed.
 
-A stencil is reused only for its side on its panel, whatever the class or layers, and you may have a
-side's stencil for several panels. What's reused isn't charged, so it can change which class and
-panel are cheapest. A side whose stencil you have still pays its setup. A rush's percentage applies
-only to what's charged.
+Tooling is reused only if its class, panel and layers all match the run's. Tooling for another layer
+count, priced or not, is accepted and never used. A stencil is reused only for its side on its
+panel, whatever the class or layers, and you may have a side's stencil for several panels.
+
+What's reused isn't charged, so it can change which class and panel are cheapest. A side whose
+stencil you have still pays its setup. A rush's percentage applies only to what's charged.
 
 What you have of a part in one packaging is a *lot*. A run takes each part from one lot, from one
 offer, or from the whole of one lot topped up from one offer. The least price plus loading wins,
@@ -116,13 +118,21 @@ the part's last lot. Empty lots, and parts with no lots, are left out.
 A part in `have` that isn't on the parts list makes a bad file, and so does anything listed twice. A
 class, panel or packaging that the factory doesn't list is refused, even if it wouldn't be used.
 
+### Bringing an older `have` up to date
+Tooling with no `layers`, or a stencil that's only a side, makes a bad file.
+- To each tooling, add the `layers` of the board that it was made for, a whole number of at least 1.
+- Replace a stencil such as `"top"` with `{"side": "top", "panel": "quarter"}`. Give the panel of
+  the run that paid for it, which is in that quote's Panel row or its `fabrication.price.panel`.
+
+Leave out any that you aren't sure of, and the quote will charge for new ones.
+
 ## What's proved, and what's tested
 The claims are on `quote`, and src/rules.stet spells out what they mean. These are proved of every
 quote that the library returns:
 - The class supports every feature of the board, and no other class or panel is cheaper, counting
   tooling, stencils and panels.
-- Tooling is free if you have it for that class and panel, and a stencil if you have it for that
-  side and panel. Otherwise they're charged.
+- Tooling is free if you have it for that class, panel and layers, and a stencil if you have it for
+  that side and panel. Otherwise they're charged.
 - The boards counted on a panel fit in whole rows and columns, with their gaps and borders. There
   are enough panels for the run, and not one more.
 - There's enough of each part for the run and its spares, and no other part is bought. Each order

@@ -1,5 +1,6 @@
 // Works out what a customer will have once a run is made.
 
+import ./fabrication { PanelPrice }
 import ./numbers { add }
 import ./ordinary
 import ./pricing { Plan }
@@ -82,6 +83,13 @@ fn parts_after(have: Stock, purchases: Map<Text, Purchase>) -> Map<Text, Lots> {
   parts
 }
 
+spec fn is_made_with(plan: Plan, tooling: Tooling) -> Bool {
+  made = plan.fabrication
+  tooling.class == made.class
+    and tooling.panel == made.price.panel
+    and tooling.layers == made.price.layers
+}
+
 spec fn prints_with(plan: Plan, stencil: Stencil) -> Bool {
   stencil.panel == plan.fabrication.price.panel
     and if stencil.side == :top { plan.surface.has_top } else { plan.surface.has_bottom }
@@ -90,11 +98,8 @@ spec fn prints_with(plan: Plan, stencil: Stencil) -> Bool {
 // Whether `after` is what the customer had, less the parts used, plus the run's tooling, stencils
 // and leftover parts.
 pub spec fn is_after(after: Stock, have: Stock, plan: Plan) -> Bool {
-  made = plan.fabrication
   (every tooling: Tooling {
-    after.tooling.has(tooling)
-      == (have.tooling.has(tooling)
-        or (tooling.class == made.class and tooling.panel == made.price.panel))
+    after.tooling.has(tooling) == (have.tooling.has(tooling) or is_made_with(plan, tooling))
   })
     and (every stencil: Stencil {
       after.stencils.has(stencil) == (have.stencils.has(stencil) or prints_with(plan, stencil))
@@ -110,9 +115,9 @@ pub fn stock_after(have: Stock, plan: Plan) -> Stock {
   claim if succeeds { is_after(result, have, plan) }
   claim if ordinary.stock(have) and ordinary.plan(plan) { succeeds }
 
-  panel = plan.fabrication.price.panel
+  PanelPrice { panel, layers, .. } = plan.fabrication.price
   var tooling = copy have.tooling, stencils = copy have.stencils
-  tooling.add(Tooling { class: plan.fabrication.class, panel })
+  tooling.add(Tooling { class: plan.fabrication.class, panel, layers })
   if plan.surface.has_top { stencils.add(Stencil { side: :top, panel }) }
   if plan.surface.has_bottom { stencils.add(Stencil { side: :bottom, panel }) }
   Stock { tooling, stencils, parts: parts_after(have, plan.purchases) }

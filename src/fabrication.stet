@@ -167,9 +167,10 @@ pub spec fn cost_with_stencils(plan: Fabrication, stencils: Stencils, have: Stoc
   exact_cost(plan) + exact_stencils(stencils, plan.price.panel, have)
 }
 
-// Whether a plan reuses tooling just if the customer has it, for that class and that panel.
+// Whether a plan reuses tooling just if the customer has it, for that class, panel and layers.
 spec fn counts_tooling(plan: Fabrication, have: Stock) -> Bool {
-  plan.is_tooling_reused == have.tooling.has(Tooling { class: plan.class, panel: plan.price.panel })
+  PanelPrice { panel, layers, .. } = plan.price
+  plan.is_tooling_reused == have.tooling.has(Tooling { class: plan.class, panel, layers })
 }
 
 // Whether a plan has just enough panels for the run, and pays for each.
@@ -272,10 +273,11 @@ fn BoardShop.plan_at(
     )
   }
 
+  tooling = Tooling { class, panel: price.panel, layers: price.layers }
   Fabrication {
     class,
     price,
-    is_tooling_reused: have.tooling.has(Tooling { class, panel: price.panel }),
+    is_tooling_reused: have.tooling.has(tooling),
     layout,
     panels,
     panels_cost: times(price.per_panel, panels),

@@ -71,8 +71,8 @@ test "a tie within a class goes to its first price" {
   expect tied.cheapest(board, no_stencils, Stock {}, 4).price.panel == first
 }
 
-fn tooling(class: Str, panel: Str) -> Stock {
-  Stock { tooling: Set.of([Tooling { class, panel }]) }
+fn tooling(class: Str, panel: Str, layers: Positive = 2) -> Stock {
+  Stock { tooling: Set.of([Tooling { class, panel, layers }]) }
 }
 
 test "tooling that I have can make a dearer class the cheapest" {
@@ -87,8 +87,9 @@ test "tooling that I have is passed over if its panels cost more, or as much as 
   expect not shop.cheapest(board, no_stencils, owned, 45).is_tooling_reused
 }
 
-test "tooling is reused only if both its class and its panel match" {
-  owned = each(tooling("fine", "small"), tooling("standard", "large"))
+test "tooling is reused only if its class, its panel and its layers all match" {
+  owned =
+    each(tooling("fine", "small"), tooling("standard", "large"), tooling("standard", "small", 4))
   quantity: Positive = each(5, 64)
   expect shop.cheapest(board, no_stencils, owned, quantity)
     == shop.cheapest(board, no_stencils, Stock {}, quantity)

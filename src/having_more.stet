@@ -64,7 +64,8 @@ proof fn more_tooling_costs_no_more(
   claim cost_with_stencils(rich, stencils, more) <= cost_with_stencils(poor, stencils, less)
 
   // The same class and panel would do, and their tooling and stencils might now be free.
-  is_tooling_reused = more.tooling.has(Tooling { class: poor.class, panel: poor.price.panel })
+  tooling = Tooling { class: poor.class, panel: poor.price.panel, layers: poor.price.layers }
+  is_tooling_reused = more.tooling.has(tooling)
   prove makes_run(Fabrication { ..poor, is_tooling_reused }, shop, board, more, quantity)
 }
 

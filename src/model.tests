@@ -41,8 +41,8 @@ data PartSample {
 
 type Sides = top | bottom | both
 
-// There's a flag for each of the three classes on each of the two panels, and lots for each part.
-data StockSample { tooling: [Bool; 6], stencils: [StencilSample?; 4], lots: [[LotSample?; 2]; 4] }
+// There's a flag for each class, panel and layer count, and lots for each part.
+data StockSample { tooling: [Bool; 12], stencils: [StencilSample?; 4], lots: [[LotSample?; 2]; 4] }
 
 data StencilSample { side: Side, panel: Int where 0 <= it <= 1 }
 
@@ -102,7 +102,8 @@ fn StockSample.stock(self, parts: Map<Text, Part>) -> Stock {
 
   for at, is_owned in @tooling {
     if is_owned {
-      have.tooling.add(Tooling { class: "{at / 2}", panel: "{at % 2}" })
+      layers: Positive = if at < 6 { 2 } else { 4 }
+      have.tooling.add(Tooling { class: "{at / 2 % 3}", panel: "{at % 2}", layers })
     }
   }
 
@@ -238,7 +239,10 @@ fn ways_to_make(board: Board, have: Stock, shop: BoardShop, quantity: Int) -> Li
       if layout.boards == 0 { continue }
       panels = rounded_up(quantity, layout.boards)
       panels_cost = Money.units(panels * price.per_panel.units)
-      is_tooling_reused = have.tooling.any(mine => mine.class == name and mine.panel == price.panel)
+      is_tooling_reused = have.tooling.any(mine => {
+        mine.class == name and mine.panel == price.panel and mine.layers == board.layers
+      })
+
       ways.push(Fabrication { class: name, price, is_tooling_reused, layout, panels, panels_cost })
     }
   }
@@ -369,7 +373,8 @@ fn model_plan(job: Job, factory: Factory, quantity: Positive) -> Plan? {
 }
 
 fn model_after(plan: Plan, have: Stock) -> Stock {
-  made = Tooling { class: plan.fabrication.class, panel: plan.fabrication.price.panel }
+  Fabrication { class, price, .. } = plan.fabrication
+  made = Tooling { class, panel: price.panel, layers: price.layers }
   var after = Stock {
     tooling: Set.of(have.tooling.keys() + [made]),
     stencils: Set.of(have.stencils.keys() + new_stencils(plan.surface, plan.fabrication, have)),

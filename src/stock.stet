@@ -1,9 +1,9 @@
 // What a customer already has, from an earlier run of the same design or from their own shelves.
 
 import json { Json }
-import ./numbers { Count }
+import ./numbers { Count, Positive }
 
-pub data Tooling { class: Text, panel: Text }
+pub data Tooling { class: Text, panel: Text, layers: Positive }
 
 pub type Side = top | bottom
 

@@ -34,7 +34,7 @@ const usual_totals: List<Money> = [629.59, 717.89, 2891.15]
 test "having nothing changes no total" { expect totals(having("\{}")) == usual_totals }
 
 test "tooling that I have isn't charged or rushed, and can change the class" {
-  runs = having(`{"tooling": [{"class": "standard", "panel": "quarter"}]}`)
+  runs = having(`{"tooling": [{"class": "standard", "panel": "quarter", "layers": 4}]}`)
   expect totals(runs) == [526.09, 614.39, 2810.65]
   for run in runs {
     expect (run.fabrication.class, run.fabrication.is_tooling_reused) == ("standard", true)
@@ -43,11 +43,13 @@ test "tooling that I have isn't charged or rushed, and can change the class" {
 }
 
 test "tooling that can't make the board is never used" {
-  // The economy class is too coarse, and the standard one has no price on the full panel.
+  // The economy class is too coarse, and the standard one has no price on the full panel, or for
+  // three layers.
   runs = having(
     each(
-      `{"tooling": [{"class": "economy", "panel": "quarter"}]}`,
-      `{"tooling": [{"class": "standard", "panel": "full"}]}`,
+      `{"tooling": [{"class": "economy", "panel": "quarter", "layers": 4}]}`,
+      `{"tooling": [{"class": "standard", "panel": "full", "layers": 4}]}`,
+      `{"tooling": [{"class": "standard", "panel": "quarter", "layers": 3}]}`,
     )
   )
   expect totals(runs) == usual_totals
@@ -55,18 +57,16 @@ test "tooling that can't make the board is never used" {
 }
 
 test "tooling for an unlisted class or panel is refused" {
-  expect having(`{"tooling": [{"class": "premium", "panel": "quarter"}]}`) fails Unlisted {
-    kind: :class,
-    name: "premium",
-  }
+  expect having(
+    `{"tooling": [{"class": "premium", "panel": "quarter", "layers": 4}]}`
+  ) fails Unlisted { kind: :class, name: "premium" }
 
-  expect having(`{"tooling": [{"class": "economy", "panel": "half"}]}`) fails Unlisted {
-    kind: :panel,
-    name: "half",
-  }
+  expect having(
+    `{"tooling": [{"class": "economy", "panel": "half", "layers": 4}]}`
+  ) fails Unlisted { kind: :panel, name: "half" }
 }
 
-const tooling_and_stencil = `{"tooling": [{"class": "standard", "panel": "quarter"}], `
+const tooling_and_stencil = `{"tooling": [{"class": "standard", "panel": "quarter", "layers": 4}], `
   + `"stencils": [{"side": "top", "panel": "quarter"}]}`
 
 test "a side whose stencil I have still pays for its setup" {
@@ -189,7 +189,7 @@ test "a part with no offers comes from the one lot that covers the run" {
   expect priced(scarce([5, 6])) fails TooFew { part: "Microcontroller", boards: 6 }
 }
 
-const after_five = `{"tooling":[{"class":"standard","panel":"quarter"}],`
+const after_five = `{"tooling":[{"class":"standard","panel":"quarter","layers":4}],`
   + `"stencils":[{"side":"top","panel":"quarter"},{"side":"bottom","panel":"quarter"}],`
   + `"parts":{"Humidity sensor":{"cut tape":17},"100 nF capacitor":{"cut tape":6},`
   + `"10 k resistor":{"reel":9940},"Debug header":{"bulk":14}}}`
@@ -227,8 +227,30 @@ test "a second run with other layers pays for new tooling" {
   expect runs.all(run => not run.fabrication.is_tooling_reused)
 }
 
+const two_layer_tooling = `{"tooling": [{"class": "standard", "panel": "quarter", "layers": 2}]}`
+
+test "tooling for two layers is reused for two" {
+  var job = example(two_layer_tooling)
+  job.board.layers = 2
+  runs = priced(job)
+  expect totals(runs) == [485.84, 574.14, 2408.15]
+  expect runs.all(run => run.fabrication.is_tooling_reused)
+}
+
+fn tooling_after(run: Quote) -> Text {
+  run.after.tooling.map(made => "{made.class} {made.panel} {made.layers}").join(", ")
+}
+
+test "tooling for other layers is kept, ahead of the run's own" {
+  expect having(two_layer_tooling).map(tooling_after) == [
+    "standard quarter 2, standard quarter 4",
+    "standard quarter 2, standard quarter 4",
+    "standard quarter 2, advanced full 4",
+  ]
+}
+
 test "tooling that isn't used is kept, with the run's own" {
-  runs = having(`{"tooling": [{"class": "economy", "panel": "quarter"}]}`)
+  runs = having(`{"tooling": [{"class": "economy", "panel": "quarter", "layers": 4}]}`)
   expect runs.map(run => run.after.tooling.map(made => "{made.class} {made.panel}").join(", ")) == [
     "economy quarter, standard quarter",
     "economy quarter, standard quarter",
@@ -239,7 +261,8 @@ test "tooling that isn't used is kept, with the run's own" {
 test "what I'll have has all three fields, even for bare boards" {
   run = priced(Job { ..example("\{}"), parts: Map() })[0]
   expect json.encode(run.after)
-    == `{"tooling":[{"class":"standard","panel":"quarter"}],"stencils":[],"parts":{}}`
+    == `{"tooling":[{"class":"standard","panel":"quarter","layers":4}],`
+      + `"stencils":[],"parts":{}}`
 }
 
 test "leftovers take the place of an empty lot, and other empty lots are left out" {

@@ -84,7 +84,7 @@ test "the JSON has all of each quote, even a charge that comes to nothing" with 
   expect outcome.stdout.contains(`"stencils"`)
 }
 
-const some_stock = `{"tooling": [{"class": "standard", "panel": "quarter"}], `
+const some_stock = `{"tooling": [{"class": "standard", "panel": "quarter", "layers": 4}], `
   + `"stencils": [{"side": "top", "panel": "quarter"}], `
   + `"parts": {"Microcontroller": {"cut tape": 8}}}`
 
@@ -319,18 +319,34 @@ test "a mistake in what I have exits with 2, and names any part at fault" with s
     (`{"stencils": ["top", "bottom"]}`, `"have.stencils[0]": must be an object`),
     (`{"stencils": [{"side": "top"}]}`, `"have.stencils[0].panel": is needed`),
     (
-      `{"tooling": [{"class": "a", "panel": "b"}, {"panel": "b", "class": "a"}]}`,
+      `{"tooling": [{"class": "a", "panel": "b", "layers": 4}, `
+        + `{"layers": 4, "panel": "b", "class": "a"}]}`,
       `"have.tooling[1]": appears twice`,
     ),
   )
   expect run_having(have) == refused(2, "job: {message}")
 }
 
+test "tooling without a count of layers exits with 2" with scenarios {
+  (layers, reason) = each(
+    ("", "is needed"),
+    (`, "layers": 0`, "must be at least 1"),
+    (`, "layers": -4`, "must be at least 1"),
+    (`, "layers": 2.5`, "must be a whole number"),
+    (`, "layers": "four"`, "must be a whole number"),
+  )
+  expect run_having(`{"tooling": [{"class": "standard", "panel": "quarter"` + layers + "}]}")
+    == refused(2, `job: "have.tooling[0].layers": ` + reason)
+}
+
 test "a name in what I have that the factory doesn't list exits with 1" with scenarios {
   (have, message) = each(
     (`{"parts": {"Humidity sensor": {"tube": 17}}}`, `packaging called "tube"`),
-    (`{"tooling": [{"class": "premium", "panel": "quarter"}]}`, `class called "premium"`),
-    (`{"tooling": [{"class": "standard", "panel": "half"}]}`, `panel called "half"`),
+    (
+      `{"tooling": [{"class": "premium", "panel": "quarter", "layers": 4}]}`,
+      `class called "premium"`,
+    ),
+    (`{"tooling": [{"class": "standard", "panel": "half", "layers": 4}]}`, `panel called "half"`),
     (`{"stencils": [{"side": "top", "panel": "half"}]}`, `panel called "half"`),
   )
   expect run_having(have) == refused(1, "the factory lists no {message}")
