@@ -145,6 +145,17 @@ test "the JSON has it anyway, just after loading" with scenarios {
     .contains(`{ "charge": "loading", "amount": 27.00 }, { "charge": "handling", "amount": 0.00 }`)
 }
 
+const many_headers = `{"parts": {"Debug header": {"bulk": 300}}}`
+
+test "the report ends by saying which runs not to send my parts for" with scenarios {
+  stdout = run_files(job_having(many_headers), factory_charging("10")).stdout
+  expect cells(stdout, "Total") == "629.59 717.89 2,820.55"
+  expect stdout.cut_text(" 47 bulk\n").1
+    == "\n"
+      + "For a run of 5, don't send my parts: they'd save 6.20, less than the handling fee.\n"
+      + "For a run of 20, don't send my parts: they'd save 9.30, less than the handling fee.\n"
+}
+
 test "a handling fee that isn't an amount of money exits with 2" with scenarios {
   (handling, reason) = each(
     ("-1", "must be at least 0"),
