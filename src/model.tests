@@ -8,7 +8,8 @@ import ./bill { Charge, Item }
 import ./fabrication { Board, BoardShop, Class, Fabrication, Features, NoClass, PanelPrice }
 import ./numbers { Clearance, FeatureSize, Length, Money, Percent, Positive, UnitPrice }
 import ./panels { Layout, Outline, Panel }
-import ./pricing { Factory, Job, Plan, Rush, TestPrice }
+import ./pcb-quote/report { report }
+import ./pricing { Factory, Job, Plan, Quote, Rush, TestPrice }
 import ./purchasing { Need, Offer, Packaging, Purchase }
 import ./stock { Lots, Side, Stencil, Stock, Tooling }
 
@@ -589,4 +590,27 @@ test "having more never raises a total" (sample: Sample, gift: StockSample) {
   for at, run in quote(Job { ..job, have: more }, sample.factory()) {
     expect run.total <= runs[at].total
   }
+}
+
+fn takes_my_parts(run: Quote) -> Bool { run.purchases.any((_, order) => order.mine > 0) }
+
+test "I'm told of just the runs that the fee alone keeps from using my parts" (sample: Sample) {
+  job = sample.job(up_to_forty + [1000, 1])
+  runs = quote(job, sample.factory()) catch NoClass(_) { return }
+  var advice = List<Text>()
+  for at, free in quote(job, Sample { ..sample, handling: none }.factory()) {
+    run = runs[at]
+    if takes_my_parts(free) and not takes_my_parts(run) {
+      saving = (run.total - free.total).text().with_commas()
+      advice.push(
+        "For a run of {run.quantity.with_commas()}, don't send my parts: "
+          + "they'd save {saving}, less than the handling fee."
+      )
+    }
+  }
+
+  // Four blank lines divide the tables, and a fifth comes only before advice.
+  sections = report(runs).split_text("\n\n").list()
+  expect sections.get(5)?.lines().join("\n")
+    == if advice.is_empty() { none } else { advice.join("\n") }
 }
