@@ -1,10 +1,7 @@
 # Notes
 
 ## Open questions
-- Should a run use my parts even when they save less than the handling fee? The ticket doesn't say
-  whether the fee counts in the choice. If it didn't, rule 10 would break: with a fee of 10, having
-  3 debug headers would raise the example's 20 boards from 717.89 to 724.79. Rule 5 could break too.
-  So such a run buys everything, leaves my lots untouched and pays no fee.
+None.
 
 ## Rules that must always hold
 1. The chosen class can make every feature of my board, and no class or panel that can would be
@@ -29,6 +26,7 @@
     added to a total.
 13. Tooling is free only if I have it for the run's class, panel and layers, and a stencil only if I
     have it for that side and the run's panel.
+14. A quote gives a forgone saving exactly when the fee alone keeps it from using my parts.
 
 ## Other rules
 - The cheapest class is chosen for each quantity, so the class and the panel can differ from one
@@ -44,19 +42,22 @@
 - In a tie between ways to take a part, a lot alone beats an offer alone, which beats a top-up. Then
   the lot that's listed first wins, and then the offer.
 - If my parts save exactly the handling fee, the run uses them, even in a top-up, and pays the fee.
+- A forgone saving of 0.00 comes only from a lot that covers the run. A top-up that saves nothing
+  goes unused even with no fee, so it gives none.
 - The handling fee is read like every other amount, so a number in quotes, `"10"`, is accepted.
 - A handling fee or a stencil that would take a total past 64 bits refuses only a run that has to
   pay for it.
 - A class makes only the exact layer counts that it prices. A 3-layer board isn't quoted as 4.
 - A run uses one class and one size of panel. Each part comes from one lot, from one offer, or from
-  the whole of one lot and one offer. Two lots are never combined.
+  the whole of one lot and one offer. Two lots are never combined, an order isn't split between
+  offers, and both sides share a part's source.
 - A stencil counts as reused only if its side has surface parts.
 - A lot of 0 is allowed. Leftovers in its packaging take its place in the order of lots, as they do
   for a lot that a top-up has emptied. The parts in `after` are in the order of the parts list.
 - Tooling for a listed class and a listed panel is accepted even if that class has no price on that
   panel. It's never used.
 - An unlisted class, panel or packaging in `have` is refused ahead of any other reason for exit 1.
-- Two parts are never merged, even if they have the same package and offers.
+- Two parts are never merged, even if they have the same package and offers, and there's no warning.
 - A class's second price for the same layers and panel is refused, even if the two rows are the same
   or the job would use neither. The message gives the class, the layer count and the panel.
 - The smallest trace, spacing and drill have up to six places, and other lengths four. A length with

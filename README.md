@@ -100,7 +100,10 @@ wins, and then the first offer.
 - Any lot that's used brings the `handling` fee, even a topped-up or a through-hole one. Untouched
   lots, tooling and stencils don't.
 - **If your lots together save less than that fee, the run buys everything** and leaves them
-  untouched, so that having them never costs you more. It can't if a part has no offers.
+  untouched, so that having them never costs you more. It can't if a part has no offers. If the run
+  would use some of them with no fee, the report ends with a line that says so:
+
+      For a run of 5, don't send my parts: they'd save 6.20, less than the handling fee.
 
 Each quote's `after` is what you'll have once that run is made, ready to be the next job's `have`.
 It keeps all your tooling and stencils, in their order, followed by what's new, top before bottom.
@@ -114,6 +117,7 @@ the part's last lot. Empty lots, and parts with no lots, are left out.
 | How many of your parts are used, and from which lot | Mine, From lot | A purchase's `mine` and `lot`, which is null if none are |
 | How many are bought | Bought | A purchase's `bought`. Its `offer` is null if none are. |
 | How many you'll have left, in each lot | Left | `after.parts` |
+| What your parts would save in price plus loading, if the fee alone keeps them unused | The last lines | `forgone_saving`, which may be 0.00, and is null for any other run |
 
 A part in `have` that isn't on the parts list makes a bad file, and so does anything listed twice. A
 class, panel or packaging that the factory doesn't list is refused, even if it wouldn't be used.

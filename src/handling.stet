@@ -50,16 +50,23 @@ pub spec fn is_best_supply(
     }
 }
 
-// Returns a purchase for each part, by its name. The fee is the same for one lot as for all, so a
-// run either takes each part in its cheapest way, or buys everything. The first wins a tie.
+// A purchase for each part, by its name, and what the customer's parts would have saved if the fee
+// is all that keeps them from being used.
+pub data Supply { purchases: Map<Text, Purchase>, forgone_saving: Money? = none }
+
+// The fee is the same for one lot as for all, so a run either takes each part in its cheapest way,
+// or buys everything. The first wins a tie.
 internal fn AssemblyLine.supply_run(
   self,
   parts: Map<Text, Part>,
   have: Stock,
   quantity: Positive,
-) -> Map<Text, Purchase> {
+) -> Supply {
   proved require every _, lots in have.parts { lists_lots(lots, @packagings) }
-  claim if succeeds { is_best_supply(result, parts, have, self, quantity) }
+  claim if succeeds {
+    is_best_supply(result.purchases, parts, have, self, quantity)
+  }
+
   claim if succeeds {
     every _, part in parts { is_listed(part, self) }
   }
@@ -74,7 +81,7 @@ internal fn AssemblyLine.supply_run(
 
   claim if ordinary.line(self) and ordinary.parts(parts) and quantity <= ordinary.max_quantity {
     if succeeds {
-      every _, purchase in result { ordinary.purchase(purchase) }
+      every _, purchase in result.purchases { ordinary.purchase(purchase) }
     } else {
       never fails TooLarge
     }
@@ -83,11 +90,16 @@ internal fn AssemblyLine.supply_run(
   with_mine = @buy_parts(parts, have, quantity)
   proof best_buys_cost_least(with_mine, parts, have, self, quantity)
   fee = @handling_for(with_mine)
-  if fee == 0 { return with_mine }
+  if fee == 0 { return Supply { purchases: with_mine } }
 
-  all_bought = @buy_parts(parts, Stock {}, quantity) catch TooFew(_) { return with_mine }
+  all_bought = @buy_parts(parts, Stock {}, quantity) catch TooFew(_) {
+    return Supply { purchases: with_mine }
+  }
+
   proof orders_cost_least(all_bought, parts, have, self, quantity)
-  if total_cents(all_bought) < total_cents(with_mine) + fee.units { all_bought } else { with_mine }
+  saving = total_cents(all_bought) - total_cents(with_mine)
+  if saving >= fee.units { return Supply { purchases: with_mine } }
+  Supply { purchases: all_bought, forgone_saving: Money.units(Int(saving)) }
 }
 
 // This is wide, so that a run isn't refused just because buying everything would be too large.

@@ -601,11 +601,14 @@ test "I'm told of just the runs that the fee alone keeps from using my parts" (s
   for at, free in quote(job, Sample { ..sample, handling: none }.factory()) {
     run = runs[at]
     if takes_my_parts(free) and not takes_my_parts(run) {
-      saving = (run.total - free.total).text().with_commas()
+      saving = run.total - free.total
+      expect run.forgone_saving == saving
       advice.push(
         "For a run of {run.quantity.with_commas()}, don't send my parts: "
-          + "they'd save {saving}, less than the handling fee."
+          + "they'd save {saving.text().with_commas()}, less than the handling fee."
       )
+    } else {
+      expect run.forgone_saving is none
     }
   }
 

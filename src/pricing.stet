@@ -4,7 +4,9 @@ part itemize
 
 import json { Json }
 import ./after { stock_after }
-import ./assembly { AssemblyLine, Part, TooFew, Work, exact_handling, is_too_few, supplies_all }
+import ./assembly {
+  AssemblyLine, Part, Supply, TooFew, Work, exact_handling, is_too_few, supplies_all,
+}
 import ./bill { Bill }
 import ./fabrication { Board, BoardShop, Fabrication, NoClass, can_make, explains }
 import ./lookup { Unlisted, listed }
@@ -51,6 +53,9 @@ pub data Quote {
   through_hole: Work,
   reused_stencils: Count,
   purchases: Map<Text, Purchase>,
+  // If the handling fee is all that keeps the run from using the customer's parts, this is what
+  // they'd save in price plus loading, which may be 0.
+  forgone_saving: Money?,
   one_time: Bill,
   per_board: Bill,
   total: Money,
@@ -60,7 +65,7 @@ pub data Quote {
 
 pub Job is Json
 pub Factory is Json
-pub Quote is Json
+pub Quote is Json { writes_null = true }
 
 // What a run takes, before its costs are itemized.
 pub data Plan {
@@ -113,13 +118,15 @@ pub fn quote_run(job: Job, factory: Factory, quantity: Positive) -> Quote {
   stencils = factory.assembly.stencils_for(job.parts)
   bare_boards = factory.fabrication.cheapest(job.board, stencils, job.have, quantity)
   surface = factory.assembly.work(job.parts, :surface)
+  through_hole = factory.assembly.work(job.parts, :through_hole)
+  Supply { purchases, forgone_saving } = factory.assembly.supply_run(job.parts, job.have, quantity)
   plan = Plan {
     quantity,
     fabrication: bare_boards,
     surface,
-    through_hole: factory.assembly.work(job.parts, :through_hole),
+    through_hole,
     reused_stencils: stencils.reused_on(bare_boards.price.panel, job.have),
-    purchases: factory.assembly.supply_run(job.parts, job.have, quantity),
+    purchases,
   }
 
   prove rules.is_planned(plan, job, factory)
@@ -136,6 +143,7 @@ pub fn quote_run(job: Job, factory: Factory, quantity: Positive) -> Quote {
     through_hole: plan.through_hole,
     reused_stencils: plan.reused_stencils,
     purchases: plan.purchases,
+    forgone_saving,
     one_time,
     per_board,
     total,

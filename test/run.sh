@@ -65,6 +65,7 @@ grep -Eq '^Total +100,544\.99 +607,550,025\.00$' report
 sed 's/"stencil"/"handling": 50000.01, &/' factory.json > fee.json
 "$PROGRAM" again.json fee.json > report
 grep -Eq '^Total +100,545\.00 +607,550,025\.00$' report
+tail -1 report | grep -Fq "For a run of 5, don't send my parts: they'd save 50,000.00,"
 
 # The last of those parts is named if it isn't on the parts list.
 sed 's/"R50000": {$/"R50001": {/' again.json > bad.json

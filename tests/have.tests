@@ -283,6 +283,8 @@ fn with_fee(handling: Money, job: Job) -> List<Quote> {
 
 fn fees(runs: [Quote]) -> List<Money> { runs.map(run => charged(run, :handling)) }
 
+fn forgone(runs: [Quote]) -> List<Money?> { runs.map(run => run.forgone_saving) }
+
 const eight_chips = `{"parts": {"Microcontroller": {"cut tape": 8}}}`
 
 test "a run pays for handling once, however many lots it draws on" {
@@ -322,6 +324,7 @@ test "a run that uses none of my parts pays no handling" {
   runs = with_fee(10, example(have))
   expect fees(runs) == [0, 0, 0]
   expect totals(runs) == usual_totals
+  expect forgone(runs) == [none, none, none]
 }
 
 test "a part with no offers is handled" {
@@ -345,6 +348,19 @@ test "my parts are used if they save exactly the fee" {
   expect fees(runs) == [0, 3.1, 3.1]
   expect totals(runs) == usual_totals
   expect mine_and_bought(runs, "Debug header") == [(0, 20), (3, 20), (3, 250)]
+}
+
+test "a saving is forgone only if it's less than the fee" {
+  job = example(`{"parts": {"Debug header": {"bulk": 300}}}`)
+  expect forgone(with_fee(6.2, job)) == [none, none, none]
+  expect forgone(with_fee(6.21, job)) == [6.2, none, none]
+  expect forgone(with_fee(10, job)) == [6.2, 9.3, none]
+}
+
+test "a saving of nothing is forgone by a lot alone, which wins a tie, but not by a top-up" {
+  var job = example(`{"parts": {"Debug header": {"bulk": 6}}}`)
+  job.parts["Debug header"].offers[0].each = 0
+  expect forgone(with_fee(10, job)) == [0, none, none]
 }
 
 test "lots that are worth the fee only together are all used" {

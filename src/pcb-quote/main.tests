@@ -156,6 +156,22 @@ test "the report ends by saying which runs not to send my parts for" with scenar
       + "For a run of 20, don't send my parts: they'd save 9.30, less than the handling fee.\n"
 }
 
+test "the JSON gives each forgone saving, or null" with scenarios {
+  stdout = run_files(job_having(many_headers), factory_charging("10"), "job factory --json").stdout
+  expect stdout.lines().filter_map(line => line.trim().strip_prefix(`"forgone_saving": `))
+    == ["6.20,", "9.30,", "null,"]
+}
+
+test "there's advice only if the fee is what keeps my parts from being used" with scenarios {
+  (have, handling, is_advised) = each(
+    (many_headers, "6.20", false),
+    (many_headers, "6.21", true),
+    (`{"parts": {"100 nF capacitor": {"bulk": 500}}}`, "10", false),
+  )
+  outcome = run_files(job_having(have), factory_charging(handling))
+  expect (outcome.exit_code, outcome.stdout.contains("For a run of 5,")) == (0, is_advised)
+}
+
 test "a handling fee that isn't an amount of money exits with 2" with scenarios {
   (handling, reason) = each(
     ("-1", "must be at least 0"),

@@ -14,8 +14,17 @@ pub fn report(quotes: [Quote]) -> Text {
   require quotes.size > 0
 
   alignments = [unicode.Align.left] + List.filled(quotes.size, unicode.Align.right)
-  summary = unicode.format_table(summary_rows(quotes), alignments)
-  if quotes[0].purchases.is_empty() { summary } else { "{summary}\n{purchase_table(quotes)}" }
+  var output = unicode.format_table(summary_rows(quotes), alignments)
+  if not quotes[0].purchases.is_empty() { output.add("\n{purchase_table(quotes)}") }
+  advice = quotes.filter_map(advice_for)
+  if not advice.is_empty() { output.add("\n{advice.join("\n")}\n") }
+  output
+}
+
+fn advice_for(run: Quote) -> Text? {
+  saving = try run.forgone_saving
+  "For a run of {run.quantity.with_commas()}, don't send my parts: "
+    + "they'd save {saving.text().with_commas()}, less than the handling fee."
 }
 
 fn summary_rows(quotes: [Quote]) -> List<Row> {
