@@ -143,7 +143,10 @@ quote that the library returns:
   meets its offer's minimum and multiple.
 - The run's parts are taken in the cheapest way, counting their loading and the handling fee.
 - A run pays the whole handling fee, once, if it uses any of your parts, and otherwise none of it.
-  With no fee, each part is taken in its own cheapest way.
+  With no fee, each part is taken in its own cheapest way, and in a tie a lot alone beats an offer
+  alone, which beats a top-up.
+- A quote has a `forgone_saving` exactly when it uses none of your parts, and the same run with no
+  fee uses some. It's what they save there in price plus loading, and it's less than the fee.
 - Every joint is counted, at its own package's price, and so is every side that needs a setup.
 - Each cost in the table of costs is charged once, for the right amount, on its own one-time or
   per-board line. There are no other lines, and you don't buy the tooling, stencils or parts that
@@ -191,8 +194,8 @@ a class is read, built or changed, and the check is proved to refuse all such cl
 
 These are only tested:
 - That a job beyond those sizes is refused as `TooLarge` only if a number doesn't fit in 64 bits.
-- What's chosen when the cost is the same: the first class, price, way, lot or offer, the fullest
-  layout, an unrotated board, the smallest order, and your parts if they save exactly the fee.
+- What's chosen when the cost is the same: the first class, price, lot or offer, the fullest layout,
+  an unrotated board, the smallest order, and your parts if they save exactly the fee.
 - The order of what's in `after`.
 - The words in which a refusal is printed.
 - All of the command: reading the files, naming the entry that has a mistake, the exit codes, and

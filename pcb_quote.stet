@@ -3,7 +3,7 @@
 
 pub module
 
-import ./src/assembly { is_too_few }
+import ./src/assembly { are_best_buys, is_forgone, is_too_few }
 import ./src/bill
 import ./src/fabrication { can_make, explains, has_no_second_price }
 import ./src/lookup
@@ -86,6 +86,10 @@ pub fn quote(job: Job, factory: Factory) -> List<Quote>
     }
   }
 
+  claim if succeeds {
+    every run in result { rules.gives_forgone_saving(run, job, factory.assembly) }
+  }
+
   claim if succeeds { rules.is_all_listed(job, factory) }
   claim if fails Unlisted(missing) { rules.is_missing(missing, job, factory) }
   claim if fails NoClass(refusal) {
@@ -156,6 +160,24 @@ pub proof fn having_more_never_costs_more(job: Job, factory: Factory, more: Stoc
     }
   } by {
     rules.more_costs_no_more(rich, richer, poor, job, factory)
+  }
+}
+
+// A run has a forgone saving exactly when it uses none of the customer's parts, and the same run
+// with no handling fee uses some. It's what they save there, and it's less than the fee.
+pub proof fn only_the_fee_forgoes_a_saving(job: Job, factory: Factory) {
+  spec line = factory.assembly
+  spec no_fee = Factory { ..factory, assembly: AssemblyLine { ..line, handling: 0 } }
+  claim if quote(job, factory) returns runs and quote(job, no_fee) returns free {
+    every at, run in runs {
+      is_forgone(run.forgone_saving, run.purchases.values(), free[at].purchases.values(), line)
+    }
+  }
+
+  prove every run: Quote {
+    if rules.is_sound(run, job, no_fee) {
+      are_best_buys(run.purchases, job.parts, job.have, line, run.quantity)
+    }
   }
 }
 

@@ -1,13 +1,13 @@
 // Counts the solder joints, machine setups and spare parts that a parts list needs.
 
-part handling
+part forgone, handling
 
 import ./lookup { Unlisted, listed }
 import ./numbers { Count, Money, Percent, Positive, TooLarge, UnitPrice, add, percent_of, product }
 import ./ordinary
 import ./purchasing {
-  Need, Offers, Packaging, Purchase, cheapest_purchase, covers, exact_outlay, lists_lots,
-  offers_lack, tops_up_whole_lot,
+  Need, Offers, Packaging, Purchase, cheapest_purchase, covers, exact_outlay, is_no_worse,
+  lists_lots, offers_lack, tops_up_whole_lot,
 }
 import ./stencils { Stencils }
 import ./stock { Lots, Stock, lots_of }
@@ -186,7 +186,8 @@ pub spec fn supplies(
     and covers(purchase, purchase.need, lots, part.offers, line.packagings)
 }
 
-// Whether it also costs no more, with its loading, than any other lot, order or top-up.
+// Whether it also costs no more, with its loading, than any other lot, order or top-up, and is the
+// kind that wins a tie.
 pub spec fn is_best_buy(
   purchase: Purchase,
   part: Part,
@@ -197,9 +198,7 @@ pub spec fn is_best_buy(
   supplies(purchase, part, lots, line, quantity)
     and tops_up_whole_lot(purchase, lots)
     and every other: Purchase {
-      if supplies(other, part, lots, line, quantity) {
-        exact_outlay(purchase) <= exact_outlay(other)
-      }
+      if supplies(other, part, lots, line, quantity) { is_no_worse(purchase, other) }
     }
 }
 

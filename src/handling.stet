@@ -68,6 +68,14 @@ internal fn AssemblyLine.supply_run(
   }
 
   claim if succeeds {
+    every free: Map<Text, Purchase> {
+      if are_best_buys(free, parts, have, self, quantity) {
+        is_forgone(result.forgone_saving, result.purchases.values(), free.values(), self)
+      }
+    }
+  }
+
+  claim if succeeds {
     every _, part in parts { is_listed(part, self) }
   }
 
@@ -89,6 +97,7 @@ internal fn AssemblyLine.supply_run(
 
   with_mine = @buy_parts(parts, have, quantity)
   proof best_buys_cost_least(with_mine, parts, have, self, quantity)
+  proof best_buys_agree(with_mine, parts, have, self, quantity)
   fee = @handling_for(with_mine)
   if fee == 0 { return Supply { purchases: with_mine } }
 
@@ -173,12 +182,18 @@ proof fn unused_lot_saves_nothing(
   require supplies(other, part, lots, line, quantity), other.mine == 0
   claim exact_outlay(order) <= exact_outlay(other)
 
-  // The same order would do, without loading the lot.
-  if other.lot is some(name) and line.packagings.get(name) is some(packaging) {
-    spares = other.spares - other.need.loads * packaging.lost
-    loading = Money.units(other.loading.units - packaging.loading.units * other.need.loads)
-    prove supplies(Purchase { ..other, lot: none, spares, loading }, part, Map(), line, quantity)
-  } else {
-    prove supplies(Purchase { ..other, lot: none }, part, Map(), line, quantity)
+  prove supplies(without_lot(other, line), part, Map(), line, quantity)
+}
+
+// The same order, without loading the lot.
+spec fn without_lot(purchase: Purchase, line: AssemblyLine) -> Purchase {
+  if purchase.lot is some(name) and line.packagings.get(name) is some(packaging) {
+    spares = purchase.spares - purchase.need.loads * packaging.lost
+    cents = purchase.loading.units - packaging.loading.units * purchase.need.loads
+    if spares >= 0 and cents >= 0 {
+      return Purchase { ..purchase, lot: none, spares, loading: Money.units(cents) }
+    }
   }
+
+  Purchase { ..purchase, lot: none }
 }

@@ -99,6 +99,7 @@ pub fn quote_run(job: Job, factory: Factory, quantity: Positive) -> Quote {
     result.quantity == quantity and rules.is_sound(result, job, factory)
   }
 
+  claim if succeeds { rules.gives_forgone_saving(result, job, factory.assembly) }
   claim if succeeds { rules.is_all_listed(job, factory) }
   claim if fails Unlisted(missing) { rules.is_missing(missing, job, factory) }
   claim if fails NoClass(refusal) {

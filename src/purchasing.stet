@@ -199,8 +199,15 @@ pub spec fn lists_lots(lots: Lots, packagings: Map<Text, Packaging>) -> Bool {
   every name, _ in lots { packagings.has(name) }
 }
 
-spec fn is_no_dearer(best: Purchase?, other: Purchase) -> Bool {
-  best is some(purchase) and exact_outlay(purchase) <= exact_outlay(other)
+// In a tie, a lot alone comes first, then an offer alone, and then a top-up.
+spec fn tie_rank(purchase: Purchase) -> Int {
+  if purchase.offer is none { 0 } else if purchase.lot is none { 1 } else { 2 }
+}
+
+pub spec fn is_no_worse(best: Purchase?, other: Purchase) -> Bool {
+  best is some(purchase)
+    and exact_outlay(purchase) <= exact_outlay(other)
+    and (exact_outlay(purchase) < exact_outlay(other) or tie_rank(purchase) <= tie_rank(other))
 }
 
 // The one that's kept already wins a tie.
@@ -228,7 +235,7 @@ fn cheapest_order(offers: [Offer], start: Purchase, packagings: Map<Text, Packag
           and offers.has(offer)
           and follows(other, start)
           and is_enough(other, packagings) {
-        is_no_dearer(result, other)
+        is_no_worse(result, other)
       }
     }
   }
@@ -271,7 +278,7 @@ pub fn cheapest_purchase(
   claim if succeeds and result is none { offers.is_empty() }
   claim if succeeds {
     every other: Purchase {
-      if covers(other, need, lots, offers, packagings) { is_no_dearer(result, other) }
+      if covers(other, need, lots, offers, packagings) { is_no_worse(result, other) }
     }
   }
 
@@ -291,11 +298,13 @@ pub fn cheapest_purchase(
 
   var best: Purchase? = none, topped_up: Purchase? = none
   for name, held in lots {
+    invariant if best is some(lot_alone) { tie_rank(lot_alone) == 0 }
+    invariant if topped_up is some(kept) { tie_rank(kept) == 2 }
     invariant every other: Purchase {
       if covers(other, need, lots, offers, packagings)
           and other.lot is some(lot)
           and not _rest.has(lot) {
-        is_no_dearer(best, other) or is_no_dearer(topped_up, other)
+        is_no_worse(best, other) or is_no_worse(topped_up, other)
       }
     }
 

@@ -5,8 +5,8 @@ part fewer_boards, having_more, next_have, total_fits
 
 import ./after { is_after }
 import ./assembly {
-  AssemblyLine, Part, Work, exact_handling, exact_supply, is_best_supply, is_listed, is_work,
-  part_lacks, runs_short, supplies, supplies_all,
+  AssemblyLine, Part, Work, are_best_buys, exact_handling, exact_supply, is_best_supply, is_forgone,
+  is_listed, is_work, part_lacks, runs_short, supplies, supplies_all,
 }
 import ./bill { Charge, Line }
 import ./fabrication {
@@ -30,6 +30,15 @@ pub spec fn is_sound(run: Quote, job: Job, factory: Factory) -> Bool {
     and run.total.units == exact_total(plan, job, factory)
     and is_nearest_share(run.average, run.total, run.quantity)
     and is_after(run.after, job.have, plan)
+}
+
+// Whether a run's forgone saving is right, against any way of taking each part's best buy.
+pub spec fn gives_forgone_saving(run: Quote, job: Job, line: AssemblyLine) -> Bool {
+  every free: Map<Text, Purchase> {
+    if are_best_buys(free, job.parts, job.have, line, run.quantity) {
+      is_forgone(run.forgone_saving, run.purchases.values(), free.values(), line)
+    }
+  }
 }
 
 spec fn plan_of(run: Quote) -> Plan {
