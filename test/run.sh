@@ -111,6 +111,25 @@ code=0
 test "$code" = 2
 grep -q 'class "only", field "prices.199999.".* second price for 7 layers on the panel "only"' errors
 
+# Of 50,000 panels at the same price, each has its tooling and a bottom stencil, and only the last
+# has the top stencil that this job needs.
+repeat() { awk -v row="$1" 'BEGIN { for (i = 1; i <= 50000; i++) printf row ",\n", i }'; }
+repeat '"P%d": {"width": 112, "height": 112, "border": 5, "gap": 2}' > panels
+repeat '{"layers": 2, "panel": "P%d", "tooling": 20, "per_panel": 10}' > prices
+awk '{ sub(/"panels": .|"prices": ./, "&\n"); print }' factory.json |
+  sed -e '/"panels"/r panels' -e '/"prices"/r prices' > wide.json
+{
+  head -4 job.json
+  echo '}, "have": {"tooling": ['
+  repeat '{"class": "only", "panel": "P%d", "layers": 2}'
+  echo '{"class": "only", "panel": "only", "layers": 4}], "stencils": ['
+  repeat '{"side": "bottom", "panel": "P%d"}'
+  echo '{"side": "top", "panel": "P50000"}]}}'
+} > stocked.json
+"$PROGRAM" stocked.json wide.json > report
+grep -Eq '^  Panel +P50000 +P50000$' report
+grep -Eq '^Total +47\.01 +2,512,126\.00$' report
+
 # Output that can't be written exits with 3.
 if [ -c /dev/full ]; then
   code=0
