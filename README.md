@@ -79,8 +79,9 @@ A job may say what you `have`. Each field is optional, and each quantity starts 
       "parts": {"Humidity sensor": {"cut tape": 17, "tray": 4}}
     }
 
-**The tooling and the stencils must have been made for this very design.** The program can't
-detect any change to a design but its layer count, so leave them out if the board has changed.
+**The tooling and the stencils must have been made for this very design.** The program checks only
+the fields above. It can't detect other changes to a design, so leave them out if the board has
+changed.
 
 Tooling is reused only if its class, panel and layers all match the run's. Tooling for another layer
 count, priced or not, is accepted and never used. A stencil is reused only for its side on its

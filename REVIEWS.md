@@ -1,4 +1,6 @@
 # Reviews
+The owner has settled all seven questions below. The program was changed for 3, 4 and 5, and the
+others stay as they are.
 
 ## 2027-01-07, after the handling fee
 No bug was found.
