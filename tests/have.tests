@@ -2,7 +2,8 @@
 
 import json
 import pcb_quote {
-  Charge, Factory, Job, Money, Quantities, Quote, Stock, TooFew, TooLarge, Unlisted, quote,
+  Charge, Factory, Features, Job, Money, Part, Quantities, Quote, Stock, TooFew, TooLarge, Unlisted,
+  quote,
 }
 
 const job_bytes: [u8] = embed "../examples/job.json"
@@ -87,6 +88,31 @@ test "a stencil for a side with no surface parts saves nothing" {
   expect (run.reused_stencils, charged(run, :stencils)) == (0, 25)
 }
 
+test "through-hole parts on both sides need two setups, and no stencil" {
+  var job = example(`{"stencils": [{"side": "bottom", "panel": "quarter"}]}`)
+  job.parts.retain((name, _) => name == "Debug header")
+  job.parts["Debug header"].bottom = 1
+  run = priced(job)[0]
+  expect (run.total, run.through_hole.sides) == (342.56, 2)
+  expect (run.reused_stencils, charged(run, :stencils)) == (0, 0)
+  expect stencils_after(run) == "bottom quarter"
+}
+
+test "stencils are reused in another class and for other layers, though tooling isn't" {
+  var job = example(
+    `{"tooling": [{"class": "standard", "panel": "quarter", "layers": 4}], `
+      + `"stencils": [{"side": "top", "panel": "quarter"}, {"side": "bottom", "panel": "quarter"}]}`
+  )
+  job.board.layers = 2
+  job.board.smallest = Features { trace: 0.2, spacing: 0.2, drill: 0.3 }
+  runs = priced(job)
+  expect totals(runs) == [447.89, 536.19, 2287.4]
+  for run in runs {
+    expect (run.fabrication.class, run.fabrication.is_tooling_reused) == ("economy", false)
+    expect run.reused_stencils == 2
+  }
+}
+
 fn stencils_after(run: Quote) -> Text {
   run.after.stencils.map(stencil => "{stencil.side.name} {stencil.panel}").join(", ")
 }
@@ -154,6 +180,25 @@ test "my parts count first as parts on the boards, and then as spares" {
   expect (runs[0].total, mine_and_bought(runs, "Microcontroller")[0]) == (615.09, (7, 3))
   expect part_lines(runs[0]) == [10.53, 17.79, 42.88]
   expect charged(runs[0], :loading) == 33
+}
+
+test "two lots aren't combined, even if that would save buying any" {
+  run = having(`{"parts": {"Microcontroller": {"cut tape": 5, "tray": 5}}}`)[0]
+  top_up = run.purchases["Microcontroller"]
+  expect (top_up.lot, top_up.mine) == ("tray", 5)
+  expect (top_up.offer?.packaging, top_up.bought, top_up.cost) == ("cut tape", 3, 12.3)
+  expect run.total == 613.09
+  expect left(run, "Microcontroller") == `{"cut tape":5}`
+}
+
+test "two parts that are alike are bought and left over apart" {
+  var job = example("\{}")
+  resistor = job.parts["10 k resistor"]
+  job.parts.retain((name, _) => name != "10 k resistor")
+  for name in ["R1", "R2"] { job.parts[name] = Part { ..resistor, top: 3 } }
+  runs = priced(job)
+  expect totals(runs) == [643.59, 731.89, 2905.15]
+  expect left(runs[0], each("R1", "R2")) == `{"reel":9955}`
 }
 
 test "a lot that's dearer to load than to buy is left alone" {

@@ -181,6 +181,24 @@ test "a board that can't be made is refused ahead of an unlisted package" {
   expect quote(wrong, factory) fails NoClass(_)
 }
 
+test "a board that can't be made is refused ahead of too many joints" {
+  var wrong = copy job
+  wrong.parts["capacitor"].pins = Int.max_value()
+  expect quote(wrong, factory) fails TooLarge {}
+
+  wrong.board.layers = 4
+  expect quote(wrong, factory) fails NoClass(_)
+}
+
+test "panels that cost too much are refused ahead of an unlisted package" {
+  var wrong = copy job
+  wrong.parts["capacitor"].package = "0201"
+  expect quote(wrong, factory) fails Unlisted { kind: :package, name: "0201" }
+
+  wrong.quantities = [Int.max_value()]
+  expect quote(wrong, factory) fails TooLarge {}
+}
+
 test "a factory that's built in code can't hold two prices for the same layers and panel" {
   sim.allow_panics(1)
   way = each(0..3)

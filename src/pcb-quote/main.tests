@@ -132,6 +132,11 @@ test "a handling fee of 0 is the same as none" with scenarios {
   expect cells(outcome.stdout, "Total") == "596.79 707.34 2,891.15"
 }
 
+test "a handling fee in quotes is read as a number" with scenarios {
+  outcome = run_files(job_having(eight_chips), factory_charging(each(`"10"`, "10")))
+  expect cells(outcome.stdout, "Total") == "606.79 717.34 2,891.15"
+}
+
 test "a handling fee that no run pays is left out of the report" with scenarios {
   expect run_files(job_bytes, factory_charging("10"))
     == CommandResult { stdout: report_bytes.utf8_lossy() }
@@ -154,6 +159,19 @@ test "the report ends by saying which runs not to send my parts for" with scenar
     == "\n"
       + "For a run of 5, don't send my parts: they'd save 6.20, less than the handling fee.\n"
       + "For a run of 20, don't send my parts: they'd save 9.30, less than the handling fee.\n"
+}
+
+test "the advice is in the order of the quantities, even one that's repeated" with scenarios {
+  job = job_having(`{"parts": {"Microcontroller": {"tray": 2000}}}`)
+    .replace("[5, 20, 250]", "[1000, 5, 1000]")
+  stdout = run_files(job, factory_charging("5000")).stdout
+  expect cells(stdout, "Total") == "9,333.95 629.59 9,333.95"
+  expect stdout.lines().last_items(4) == [
+    "",
+    "For a run of 1,000, don't send my parts: they'd save 2,912.00, less than the handling fee.",
+    "For a run of 5, don't send my parts: they'd save 34.80, less than the handling fee.",
+    "For a run of 1,000, don't send my parts: they'd save 2,912.00, less than the handling fee.",
+  ]
 }
 
 test "the JSON gives each forgone saving, or null" with scenarios {
@@ -223,6 +241,30 @@ test "a part with no offers and too few in stock exits with 1" with scenarios {
     .replace(`"rush"`, `"have": {"parts": {"Debug header": {"bulk": 20}}}, "rush"`)
   expect run_files(job, factory_bytes)
     == refused(1, `"Debug header" has no offers, and no one lot of it is enough for 20 boards`)
+}
+
+test "a part that runs short is refused ahead of an unlisted rush" with scenarios {
+  job = job_bytes
+    .replace(`[{ "packaging": "bulk", "each": 0.31, "minimum": 20, "multiple": 10 }]`, "[]")
+    .replace("[5, 20, 250]", "[1]")
+    .replace("five days", each("five days", "now"))
+  expect run_files(job, factory_bytes)
+    == refused(1, `"Debug header" has no offers, and no one lot of it is enough for 1 board`)
+}
+
+test "an unlisted panel that I have is refused ahead of a board that can't be made" with scenarios {
+  (job, message) = each(
+    (
+      copy job_bytes,
+      "no class can make this board: economy needs wider traces; "
+        + "standard has no price for that many layers; advanced has no price for that many layers",
+    ),
+    (
+      job_having(`{"stencils": [{"side": "top", "panel": "half"}]}`),
+      `the factory lists no panel called "half"`,
+    ),
+  )
+  expect run_files(job.replace(`"layers": 4`, `"layers": 3`), factory_bytes) == refused(1, message)
 }
 
 test "a mistake in a file exits with 2, and says where it is" with scenarios {
