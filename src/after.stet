@@ -5,7 +5,8 @@ import ./numbers { add }
 import ./ordinary
 import ./pricing { Plan }
 import ./purchasing { Purchase, exact_used, fits_lot }
-import ./stock { Lots, Stencil, Stock, Tooling, lots_of }
+import ./stencils { new_stencil }
+import ./stock { Lots, Side, Stencil, Stock, Tooling, lots_of }
 
 // Whether a purchase's lot and its order have the parts that the run uses.
 spec fn can_supply(purchase: Purchase, lots: Lots) -> Bool {
@@ -118,7 +119,9 @@ pub fn stock_after(have: Stock, plan: Plan) -> Stock {
   PanelPrice { panel, layers, .. } = plan.fabrication.price
   var tooling = copy have.tooling, stencils = copy have.stencils
   tooling.add(Tooling { class: plan.fabrication.class, panel, layers })
-  if plan.surface.has_top { stencils.add(Stencil { side: :top, panel }) }
-  if plan.surface.has_bottom { stencils.add(Stencil { side: :bottom, panel }) }
+  for side in Side.all {
+    if new_stencil(side, plan.surface, panel, have) is some(bought) { stencils.add(bought) }
+  }
+
   Stock { tooling, stencils, parts: parts_after(have, plan.purchases) }
 }

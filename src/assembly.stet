@@ -9,7 +9,6 @@ import ./purchasing {
   Need, Offers, Packaging, Purchase, cheapest_purchase, covers, exact_outlay, is_no_worse,
   lists_lots, offers_lack, tops_up_whole_lot,
 }
-import ./stencils { Stencils }
 import ./stock { Lots, Stock, lots_of }
 
 // `top` and `bottom` are how many go on that side of one board. Each pin makes one solder joint.
@@ -127,28 +126,7 @@ internal fn AssemblyLine.work(self, parts: Map<Text, Part>, mount: Mount) -> Wor
   }
 }
 
-internal fn count_sides(has_top: Bool, has_bottom: Bool) -> Count {
-  [has_top, has_bottom].count(it => it)
-}
-
-// Each side with surface parts needs a stencil. An unlisted package is left for `work` to refuse,
-// so that a board that can't be made is refused for that first.
-internal fn AssemblyLine.stencils_for(self, parts: Map<Text, Part>) -> Stencils {
-  claim result.needs_top
-    == parts.values().any(part => has_mount(part, self, :surface) and part.top > 0)
-  claim result.needs_bottom
-    == parts.values().any(part => has_mount(part, self, :surface) and part.bottom > 0)
-
-  Stencils {
-    needs_top: parts.any((_, part) => part.top > 0 and @is_surface(part)),
-    needs_bottom: parts.any((_, part) => part.bottom > 0 and @is_surface(part)),
-    price: @stencil,
-  }
-}
-
-fn AssemblyLine.is_surface(self, part: Part) -> Bool {
-  @packages.get(part.package)?.mount == :surface
-}
+fn count_sides(has_top: Bool, has_bottom: Bool) -> Count { [has_top, has_bottom].count(it => it) }
 
 // Whether this is what a run needs of a part. The spares are the package's percentage, rounded up,
 // or its minimum if that's more. Through-hole parts are put in by hand, so they're never loaded.

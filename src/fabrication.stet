@@ -4,7 +4,7 @@ import json { Json }
 import ./numbers { FeatureSize, Money, Positive, TooLarge, add_money, times }
 import ./ordinary
 import ./panels { Layout, Outline, Panel, best_layout, grid_fits, one_fits }
-import ./stencils { Stencils, exact_stencils }
+import ./stencils { StencilNeed, exact_stencils }
 import ./stock { Stock, Tooling }
 
 // The smallest features that a board has, or that a class can make.
@@ -163,8 +163,8 @@ pub spec fn exact_tooling(plan: Fabrication) -> Int {
 pub spec fn exact_cost(plan: Fabrication) -> Int { exact_tooling(plan) + plan.panels_cost.units }
 
 // All that depends on the class and the panel.
-pub spec fn cost_with_stencils(plan: Fabrication, stencils: Stencils, have: Stock) -> Int {
-  exact_cost(plan) + exact_stencils(stencils, plan.price.panel, have)
+pub spec fn cost_with_stencils(plan: Fabrication, stencil_need: StencilNeed, have: Stock) -> Int {
+  exact_cost(plan) + exact_stencils(stencil_need, plan.price.panel, have)
 }
 
 // Whether a plan reuses tooling just if the customer has it, for that class, panel and layers.
@@ -205,23 +205,26 @@ pub spec fn is_cheapest(
   plan: Fabrication,
   shop: BoardShop,
   board: Board,
-  stencils: Stencils,
+  stencil_need: StencilNeed,
   have: Stock,
   quantity: Int,
 ) -> Bool {
   makes_run(plan, shop, board, have, quantity) and every other: Fabrication {
-    if makes_run(other, shop, board, have, quantity) { is_no_dearer(plan, other, stencils, have) }
+    if makes_run(other, shop, board, have, quantity) {
+      is_no_dearer(plan, other, stencil_need, have)
+    }
   }
 }
 
 spec fn is_no_dearer(
   best: Fabrication?,
   other: Fabrication,
-  stencils: Stencils,
+  stencil_need: StencilNeed,
   have: Stock,
 ) -> Bool {
   best is some(plan)
-    and cost_with_stencils(plan, stencils, have) <= cost_with_stencils(other, stencils, have)
+    and cost_with_stencils(plan, stencil_need, have)
+      <= cost_with_stencils(other, stencil_need, have)
 }
 
 // Returns none if the price is for other layers, or the board is too big for its panel.
@@ -305,8 +308,8 @@ internal fn Fabrication.tooling_cost(self) -> Money {
 
 fn Fabrication.cost(self) -> Money { add_money(@tooling_cost(), @panels_cost) }
 
-fn Fabrication.cents_with(self, stencils: Stencils, have: Stock) -> i128 {
-  stencils.cents_on(@price.panel, have) + @cost().units
+fn Fabrication.cents_with(self, stencil_need: StencilNeed, have: Stock) -> i128 {
+  stencil_need.cents_on(@price.panel, have) + @cost().units
 }
 
 // Returns the way with the least cost of tooling, stencils and panels, and of those, the first
@@ -314,7 +317,7 @@ fn Fabrication.cents_with(self, stencils: Stencils, have: Stock) -> i128 {
 internal fn BoardShop.cheapest(
   self,
   board: Board,
-  stencils: Stencils,
+  stencil_need: StencilNeed,
   have: Stock,
   quantity: Positive,
 ) -> Fabrication {
@@ -322,7 +325,7 @@ internal fn BoardShop.cheapest(
   claim if succeeds {
     every other: Fabrication {
       if makes_run(other, self, board, have, quantity) {
-        is_no_dearer(result, other, stencils, have)
+        is_no_dearer(result, other, stencil_need, have)
       }
     }
   }
@@ -341,7 +344,7 @@ internal fn BoardShop.cheapest(
   for name, class in @classes {
     invariant every other: Fabrication {
       if makes_run(other, self, board, have, quantity) and not _rest.has(other.class) {
-        is_no_dearer(best, other, stencils, have)
+        is_no_dearer(best, other, stencil_need, have)
       }
     }
 
@@ -354,18 +357,18 @@ internal fn BoardShop.cheapest(
     spec earlier = best
     for at, price in class.prices {
       invariant best is not none or not class.prices[..at].any(row => has_room(row, self, board))
-      invariant if earlier is some(plan) { is_no_dearer(best, plan, stencils, have) }
+      invariant if earlier is some(plan) { is_no_dearer(best, plan, stencil_need, have) }
       invariant every other: Fabrication {
         if other.class == name
             and class.prices[..at].has(other.price)
             and makes_run(other, self, board, have, quantity) {
-          is_no_dearer(best, other, stencils, have)
+          is_no_dearer(best, other, stencil_need, have)
         }
       }
 
       plan = @plan_at(name, price, board, have, quantity) else continue
       if best is some(rival)
-          and rival.cents_with(stencils, have) <= plan.cents_with(stencils, have) {
+          and rival.cents_with(stencil_need, have) <= plan.cents_with(stencil_need, have) {
         continue
       }
 

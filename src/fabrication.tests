@@ -1,4 +1,5 @@
 import ./numbers { Length }
+import ./stencils { no_stencil_need }
 
 // Four of these fit on the small panel, and sixteen on the large one.
 const board = Board {
@@ -35,7 +36,7 @@ const shop = BoardShop {
   ]),
 }
 
-const no_stencils = Stencils { needs_top: false, needs_bottom: false, price: 25 }
+const no_stencils = StencilNeed { ..no_stencil_need, price: 25 }
 
 test "a feature that's exactly at a class's limit is supported" {
   plan = shop.cheapest(board, no_stencils, Stock {}, 5)

@@ -14,7 +14,7 @@ pub proof fn fewer_cost_no_more(few: Quote, many: Quote, job: Job, factory: Fact
     many.quantity,
     factory.fabrication,
     job.board,
-    stencils_of(plan_of(few), factory),
+    stencil_need_of(plan_of(few), factory),
     job.have,
   )
   parts_cost_no_more(
@@ -38,13 +38,14 @@ proof fn boards_cost_no_more(
   many: Positive,
   shop: BoardShop,
   board: Board,
-  stencils: Stencils,
+  stencil_need: StencilNeed,
   have: Stock,
 ) {
-  require is_cheapest(small, shop, board, stencils, have, few),
+  require is_cheapest(small, shop, board, stencil_need, have, few),
     makes_run(large, shop, board, have, many),
     few <= many
-  claim cost_with_stencils(small, stencils, have) <= cost_with_stencils(large, stencils, have)
+  claim cost_with_stencils(small, stencil_need, have)
+    <= cost_with_stencils(large, stencil_need, have)
 
   // The larger run's plan would do, without the panels that the smaller doesn't need.
   panels = (few + large.layout.boards - 1) / large.layout.boards
@@ -119,8 +120,8 @@ proof fn parts_cost_no_more(
 // `few` starts from `have`, and `many` from what the job has.
 proof fn work_costs_no_more(few: Plan, have: Stock, many: Plan, job: Job, factory: Factory) {
   require few.quantity <= many.quantity
-  require cost_with_stencils(few.fabrication, stencils_of(few, factory), have)
-    <= cost_with_stencils(many.fabrication, stencils_of(many, factory), job.have)
+  require cost_with_stencils(few.fabrication, stencil_need_of(few, factory), have)
+    <= cost_with_stencils(many.fabrication, stencil_need_of(many, factory), job.have)
   require few.surface == many.surface, few.through_hole == many.through_hole
   require is_work(few.surface, job.parts.values(), factory.assembly, :surface)
   require few.reused_stencils == reusable_stencils(few, have)

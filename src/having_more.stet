@@ -31,7 +31,7 @@ pub proof fn more_costs_no_more(rich: Quote, richer: Job, poor: Quote, job: Job,
     job.have,
     factory.fabrication,
     job.board,
-    stencils_of(plan_of(poor), factory),
+    stencil_need_of(plan_of(poor), factory),
     poor.quantity,
   )
   more_parts_cost_no_more(
@@ -55,13 +55,13 @@ proof fn more_tooling_costs_no_more(
   less: Stock,
   shop: BoardShop,
   board: Board,
-  stencils: Stencils,
+  stencil_need: StencilNeed,
   quantity: Positive,
 ) {
-  require is_cheapest(rich, shop, board, stencils, more, quantity),
+  require is_cheapest(rich, shop, board, stencil_need, more, quantity),
     makes_run(poor, shop, board, less, quantity),
     has_all(more, less)
-  claim cost_with_stencils(rich, stencils, more) <= cost_with_stencils(poor, stencils, less)
+  claim cost_with_stencils(rich, stencil_need, more) <= cost_with_stencils(poor, stencil_need, less)
 
   // The same class and panel would do, and their tooling and stencils might now be free.
   tooling = Tooling { class: poor.class, panel: poor.price.panel, layers: poor.price.layers }

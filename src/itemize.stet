@@ -4,8 +4,9 @@ part of pricing
 
 data Bills { one_time: Bill, per_board: Bill }
 
-fn Plan.itemize(self, job: Job, factory: Factory) -> Bills {
+fn Plan.itemize(self, stencil_cents: i128, job: Job, factory: Factory) -> Bills {
   proved require @reused_stencils <= @surface.sides
+  proved require stencil_cents == rules.stencil_cost(self, factory.assembly)
   proved require every _, purchase in @purchases { pays_for_spares(purchase) }
   claim if succeeds {
     result.one_time.lines() == rules.one_time_lines(self, job, factory)
@@ -22,7 +23,8 @@ fn Plan.itemize(self, job: Job, factory: Factory) -> Bills {
   claim if fails TooLarge(_) { rules.exact_total(self, job, factory) > Int.max_value() }
 
   parts = part_costs(@purchases)
-  var one_time = @setup_bill(factory.assembly, parts), per_board = @making_bill(parts)
+  var one_time = @setup_bill(factory.assembly, stencil_cents, parts)
+  var per_board = @making_bill(parts)
   factory.add_tests(job.tests.keys(), @quantity, edit one_time, edit per_board)
   if job.rush is some(name) {
     listed(factory.rushes, :rush, name).add_to(edit one_time, edit per_board)
@@ -31,9 +33,10 @@ fn Plan.itemize(self, job: Job, factory: Factory) -> Bills {
   Bills { one_time, per_board }
 }
 
-fn Plan.setup_bill(self, line: AssemblyLine, parts: PartCosts) -> Bill {
+fn Plan.setup_bill(self, line: AssemblyLine, stencil_cents: i128, parts: PartCosts) -> Bill {
   spec unrushed = parts.loading.units + exact_handling(@purchases.values(), line)
   proved require @reused_stencils <= @surface.sides
+  proved require stencil_cents == rules.stencil_cost(self, line)
   proved require parts.are_for(@purchases)
   claim if succeeds {
     result.lines() == rules.setup_lines(self, line)
@@ -45,7 +48,7 @@ fn Plan.setup_bill(self, line: AssemblyLine, parts: PartCosts) -> Bill {
 
   var costs = Bill()
   costs.add(:tooling, @fabrication.tooling_cost())
-  costs.add(:stencils, times(line.stencil, @surface.sides - @reused_stencils))
+  costs.add(:stencils, Money.units(Int.of(stencil_cents) else fail TooLarge {}))
   costs.add(:surface_setup, times(line.surface_setup, @surface.sides))
   costs.add(:through_hole_setup, times(line.through_hole_setup, @through_hole.sides))
   costs.add(:loading, parts.loading)

@@ -17,6 +17,7 @@ import ./numbers {
 import ./ordinary
 import ./purchasing { Purchase, exact_outlay, exact_used }
 import ./rules
+import ./stencils { StencilNeed, no_stencil_need }
 import ./stock { Stock }
 
 pub data Job {
@@ -116,9 +117,14 @@ pub fn quote_run(job: Job, factory: Factory, quantity: Positive) -> Quote {
   claim if is_ordinary { never fails TooLarge }
 
   factory.check_names(job.have)
-  stencils = factory.assembly.stencils_for(job.parts)
-  bare_boards = factory.fabrication.cheapest(job.board, stencils, job.have, quantity)
-  surface = factory.assembly.work(job.parts, :surface)
+  surface = factory.assembly.work(job.parts, :surface) catch e {
+    // A refusal of the bare boards comes first, and their stencils play no part in it.
+    _ = factory.fabrication.cheapest(job.board, no_stencil_need, job.have, quantity)
+    fail e
+  }
+
+  stencil_need = StencilNeed { surface, price: factory.assembly.stencil }
+  bare_boards = factory.fabrication.cheapest(job.board, stencil_need, job.have, quantity)
   through_hole = factory.assembly.work(job.parts, :through_hole)
   Supply { purchases, forgone_saving } = factory.assembly.supply_run(job.parts, job.have, quantity)
   plan = Plan {
@@ -126,14 +132,15 @@ pub fn quote_run(job: Job, factory: Factory, quantity: Positive) -> Quote {
     fabrication: bare_boards,
     surface,
     through_hole,
-    reused_stencils: stencils.reused_on(bare_boards.price.panel, job.have),
+    reused_stencils: surface.sides - stencil_need.count_to_buy(bare_boards.price.panel, job.have),
     purchases,
   }
 
   prove rules.is_planned(plan, job, factory)
   proof if is_ordinary { rules.total_fits(plan, job, factory) }
   proof plan_pays_for_spares(plan, job, factory)  // This saves the prover a long search.
-  Bills { one_time, per_board } = plan.itemize(job, factory)
+  stencil_cents = stencil_need.cents_on(plan.fabrication.price.panel, job.have)
+  Bills { one_time, per_board } = plan.itemize(stencil_cents, job, factory)
   proof sum_join(one_time.items, per_board.items, item => item.amount.units)
   total = add_money(one_time.total, per_board.total)
   after = stock_after(job.have, plan)

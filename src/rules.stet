@@ -17,7 +17,7 @@ import ./numbers { Money, Percent, Positive, exact_percent, exact_price, is_near
 import ./ordinary
 import ./purchasing { Need, Purchase, exact_outlay, exact_used, lists_lots }
 import ./pricing { Factory, Job, Plan, Quote, Rush }
-import ./stencils { Stencils }
+import ./stencils { StencilNeed }
 import ./stock { Lots, Stencil, Stock, Tooling, lots_of }
 
 // What holds of every quote. Each cost is on its own line of the right bill, with no other lines.
@@ -49,17 +49,18 @@ spec fn plan_of(run: Quote) -> Plan {
 // The bare boards with their stencils, and the parts, are the cheapest that will do, and all the
 // work is counted.
 pub spec fn is_planned(plan: Plan, job: Job, factory: Factory) -> Bool {
-  stencils = stencils_of(plan, factory)
-  is_cheapest(plan.fabrication, factory.fabrication, job.board, stencils, job.have, plan.quantity)
+  stencil_need = stencil_need_of(plan, factory)
+  is_cheapest(
+    plan.fabrication, factory.fabrication, job.board, stencil_need, job.have, plan.quantity,
+  )
     and is_best_supply(plan.purchases, job.parts, job.have, factory.assembly, plan.quantity)
     and is_work(plan.surface, job.parts.values(), factory.assembly, :surface)
     and is_work(plan.through_hole, job.parts.values(), factory.assembly, :through_hole)
     and plan.reused_stencils == reusable_stencils(plan, job.have)
 }
 
-spec fn stencils_of(plan: Plan, factory: Factory) -> Stencils {
-  Work { has_top, has_bottom, .. } = plan.surface
-  Stencils { needs_top: has_top, needs_bottom: has_bottom, price: factory.assembly.stencil }
+spec fn stencil_need_of(plan: Plan, factory: Factory) -> StencilNeed {
+  StencilNeed { surface: plan.surface, price: factory.assembly.stencil }
 }
 
 // A stencil is reused if the customer has it for the run's panel, and its side has surface parts.
@@ -94,9 +95,13 @@ spec fn one_time_work(plan: Plan, job: Job, factory: Factory) -> Int {
 
 pub spec fn setup_work(plan: Plan, line: AssemblyLine) -> Int {
   exact_tooling(plan.fabrication)
-    + line.stencil.units * (plan.surface.sides - plan.reused_stencils)
+    + stencil_cost(plan, line)
     + line.surface_setup.units * plan.surface.sides
     + line.through_hole_setup.units * plan.through_hole.sides
+}
+
+pub spec fn stencil_cost(plan: Plan, line: AssemblyLine) -> Int {
+  line.stencil.units * (plan.surface.sides - plan.reused_stencils)
 }
 
 pub spec fn making_work(plan: Plan) -> Int {
@@ -122,7 +127,7 @@ pub spec fn per_board_lines(plan: Plan, job: Job, factory: Factory) -> [Line] {
 pub spec fn setup_lines(plan: Plan, line: AssemblyLine) -> [Line] {
   [
     (:tooling, exact_tooling(plan.fabrication)),
-    (:stencils, line.stencil.units * (plan.surface.sides - plan.reused_stencils)),
+    (:stencils, stencil_cost(plan, line)),
     (:surface_setup, line.surface_setup.units * plan.surface.sides),
     (:through_hole_setup, line.through_hole_setup.units * plan.through_hole.sides),
     (:loading, plan.purchases.values().sum(purchase => purchase.loading.units)),
