@@ -3,9 +3,10 @@
 
 pub module
 
-import ./src/assembly { are_best_buys, is_forgone, is_too_few }
+import ./src/assembly
 import ./src/bill
 import ./src/fabrication { can_make, explains, has_no_second_price }
+import ./src/handling { is_forgone }
 import ./src/lookup
 import ./src/numbers
 import ./src/ordinary
@@ -14,6 +15,7 @@ import ./src/pricing { quote_run }
 import ./src/purchasing
 import ./src/rules
 import ./src/stock
+import ./src/supply { are_best_buys, is_too_few }
 
 // A job.
 pub type Job = pricing.Job
@@ -60,7 +62,7 @@ pub type NoClass = fabrication.NoClass
 pub type Shortfall = fabrication.Shortfall
 pub type Unlisted = lookup.Unlisted
 pub type Kind = lookup.Kind
-pub type TooFew = assembly.TooFew
+pub type TooFew = supply.TooFew
 pub type TooLarge = numbers.TooLarge
 
 // The kinds of number.

@@ -1,15 +1,9 @@
 // Counts the solder joints, machine setups and spare parts that a parts list needs.
 
-part forgone, handling
-
 import ./lookup { Unlisted, listed }
 import ./numbers { Count, Money, Percent, Positive, TooLarge, UnitPrice, add, percent_of, product }
 import ./ordinary
-import ./purchasing {
-  Need, Offers, Packaging, Purchase, cheapest_purchase, covers, exact_outlay, is_no_worse,
-  lists_lots, offers_lack, tops_up_whole_lot,
-}
-import ./stock { Lots, Stock, lots_of }
+import ./purchasing { Need, Offers, Packaging, offers_lack }
 
 // `top` and `bottom` are how many go on that side of one board. Each pin makes one solder joint.
 pub data Part {
@@ -19,16 +13,6 @@ pub data Part {
   bottom: Count = 0,
   offers: Offers = [],
 } where top > 0 or bottom > 0, "has to be placed on the top or the bottom"
-
-// A part has no offers, and no one lot of it covers a run.
-pub data TooFew { part: Text, boards: Positive }
-
-TooFew is Shown {
-  fn text(self) -> Text {
-    noun = if @boards == 1 { "board" } else { "boards" }
-    "\"{@part}\" has no offers, and no one lot of it is enough for {@boards} {noun}"
-  }
-}
 
 pub type Mount = surface | through_hole
 
@@ -138,7 +122,7 @@ pub spec fn is_need(need: Need, part: Part, package: Package, quantity: Int) -> 
     and need.loads == if package.mount == :surface { sides } else { 0 }
 }
 
-fn Part.need(self, package: Package, quantity: Positive) -> Need {
+internal fn Part.need(self, package: Package, quantity: Positive) -> Need {
   claim if succeeds { is_need(result, self, package, quantity) }
 
   placed = product(add(@top, @bottom), quantity)
@@ -149,66 +133,6 @@ fn Part.need(self, package: Package, quantity: Positive) -> Need {
   }
 
   Need { placed, spares, loads }
-}
-
-// Whether a purchase from a part's lots and offers covers what a run needs of that part.
-pub spec fn supplies(
-  purchase: Purchase,
-  part: Part,
-  lots: Lots,
-  line: AssemblyLine,
-  quantity: Int,
-) -> Bool {
-  line.packages.get(part.package) is some(package)
-    and is_need(purchase.need, part, package, quantity)
-    and covers(purchase, purchase.need, lots, part.offers, line.packagings)
-}
-
-// Whether it also costs no more, with its loading, than any other lot, order or top-up, and is the
-// kind that wins a tie.
-pub spec fn is_best_buy(
-  purchase: Purchase,
-  part: Part,
-  lots: Lots,
-  line: AssemblyLine,
-  quantity: Int,
-) -> Bool {
-  supplies(purchase, part, lots, line, quantity)
-    and tops_up_whole_lot(purchase, lots)
-    and every other: Purchase {
-      if supplies(other, part, lots, line, quantity) { is_no_worse(purchase, other) }
-    }
-}
-
-// Whether a part has no offers, and nothing that could be taken from one lot covers the run.
-pub spec fn runs_short(part: Part, lots: Lots, line: AssemblyLine, quantity: Int) -> Bool {
-  part.offers.is_empty()
-    and every other: Purchase { not supplies(other, part, lots, line, quantity) }
-}
-
-// Whether a refusal names a part that really runs short for that many boards.
-pub spec fn is_too_few(
-  refusal: TooFew,
-  parts: Map<Text, Part>,
-  have: Stock,
-  line: AssemblyLine,
-) -> Bool {
-  parts.get(refusal.part) is some(part)
-    and runs_short(part, lots_of(have, refusal.part), line, refusal.boards)
-}
-
-// Whether the purchases are the best buy of each part, in the parts' order, and nothing else.
-pub spec fn are_best_buys(
-  purchases: Map<Text, Purchase>,
-  parts: Map<Text, Part>,
-  have: Stock,
-  line: AssemblyLine,
-  quantity: Int,
-) -> Bool {
-  purchases.keys() == parts.keys() and every name, part in parts {
-    purchases.get(name) is some(purchase)
-      and is_best_buy(purchase, part, lots_of(have, name), line, quantity)
-  }
 }
 
 // Whether the line lists a part's package, and the packaging of each of its offers.
@@ -223,67 +147,4 @@ pub spec fn part_lacks(part: Part, missing: Unlisted, line: AssemblyLine) -> Boo
       and missing.name == part.package
       and not line.packages.has(part.package))
     or offers_lack(part.offers, missing, line.packagings)
-}
-
-fn AssemblyLine.buy_part(self, part: Part, lots: Lots, quantity: Positive) -> Purchase? {
-  proved require lists_lots(lots, @packagings)
-  claim if succeeds {
-    if result is some(best) {
-      is_best_buy(best, part, lots, self, quantity)
-    } else {
-      runs_short(part, lots, self, quantity)
-    }
-  }
-
-  claim if succeeds { is_listed(part, self) }
-  claim if fails Unlisted(missing) { part_lacks(part, missing, self) }
-
-  claim if ordinary.line(self) and ordinary.part(part) and quantity <= ordinary.max_quantity {
-    if succeeds {
-      if result is some(best) { ordinary.purchase(best) }
-    } else {
-      never fails TooLarge
-    }
-  }
-
-  need = part.need(listed(@packages, :package, part.package), quantity)
-  cheapest_purchase(lots, part.offers, need, @packagings)
-}
-
-// Returns a purchase for each part, by its name, with no regard to the handling fee.
-fn AssemblyLine.buy_parts(
-  self,
-  parts: Map<Text, Part>,
-  have: Stock,
-  quantity: Positive,
-) -> Map<Text, Purchase> {
-  proved require every _, lots in have.parts { lists_lots(lots, @packagings) }
-  claim if succeeds { are_best_buys(result, parts, have, self, quantity) }
-  claim if succeeds {
-    every _, part in parts { is_listed(part, self) }
-  }
-
-  claim if fails Unlisted(missing) {
-    any _, part in parts { part_lacks(part, missing, self) }
-  }
-
-  claim if fails TooFew(refusal) {
-    refusal.boards == quantity and is_too_few(refusal, parts, have, self)
-  }
-
-  claim if ordinary.line(self) and ordinary.parts(parts) and quantity <= ordinary.max_quantity {
-    if succeeds {
-      every _, purchase in result { ordinary.purchase(purchase) }
-    } else {
-      never fails TooLarge
-    }
-  }
-
-  var purchases = Map<Text, Purchase>()
-  for name, part in parts {
-    purchases[name] = @buy_part(part, have.lots(name), quantity)
-      else fail TooFew { part: name, boards: quantity }
-  }
-
-  purchases
 }

@@ -52,7 +52,7 @@ fn Plan.setup_bill(self, line: AssemblyLine, stencil_cents: i128, parts: PartCos
   costs.add(:surface_setup, times(line.surface_setup, @surface.sides))
   costs.add(:through_hole_setup, times(line.through_hole_setup, @through_hole.sides))
   costs.add(:loading, parts.loading)
-  costs.add(:handling, line.handling_for(@purchases))
+  costs.add(:handling, handling_for(@purchases, line))
   costs
 }
 

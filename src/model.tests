@@ -3,7 +3,7 @@
 
 import json
 import ../pcb_quote { quote }
-import ./assembly { AssemblyLine, Mount, Package, Part, TooFew, Work }
+import ./assembly { AssemblyLine, Mount, Package, Part, Work }
 import ./bill { Charge, Item }
 import ./fabrication { Board, BoardShop, Class, Fabrication, Features, NoClass, PanelPrice }
 import ./numbers { Clearance, FeatureSize, Length, Money, Percent, Positive, UnitPrice }
@@ -12,6 +12,7 @@ import ./pcb-quote/report { report }
 import ./pricing { Factory, Job, Plan, Quote, Rush, TestPrice }
 import ./purchasing { Need, Offer, Packaging, Purchase }
 import ./stock { Lots, Side, Stencil, Stock, Tooling }
+import ./supply { TooFew }
 
 // The numbers are small, so that ties, exact fits and refusals are all common.
 type Few = Int where 0 <= it <= 3

@@ -4,11 +4,10 @@ part itemize
 
 import json { Json }
 import ./after { stock_after }
-import ./assembly {
-  AssemblyLine, Part, Supply, TooFew, Work, exact_handling, is_too_few, supplies_all,
-}
+import ./assembly { AssemblyLine, Part, Work }
 import ./bill { Bill }
 import ./fabrication { Board, BoardShop, Fabrication, NoClass, can_make, explains }
+import ./handling { exact_handling, handling_for }
 import ./lookup { Unlisted, listed }
 import ./numbers {
   Count, Money, Percent, Positive, TooLarge, add, add_money, exact_percent, extended, percent_of,
@@ -19,6 +18,7 @@ import ./purchasing { Purchase, exact_outlay, exact_used }
 import ./rules
 import ./stencils { StencilNeed, no_stencil_need }
 import ./stock { Stock }
+import ./supply { Supply, TooFew, is_too_few, supplies_all, supply_run }
 
 pub data Job {
   board: Board,
@@ -126,7 +126,7 @@ pub fn quote_run(job: Job, factory: Factory, quantity: Positive) -> Quote {
   stencil_need = StencilNeed { surface, price: factory.assembly.stencil }
   bare_boards = factory.fabrication.cheapest(job.board, stencil_need, job.have, quantity)
   through_hole = factory.assembly.work(job.parts, :through_hole)
-  Supply { purchases, forgone_saving } = factory.assembly.supply_run(job.parts, job.have, quantity)
+  Supply { purchases, forgone_saving } = supply_run(job.parts, job.have, factory.assembly, quantity)
   plan = Plan {
     quantity,
     fabrication: bare_boards,

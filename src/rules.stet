@@ -4,14 +4,12 @@
 part fewer_boards, having_more, next_have, total_fits
 
 import ./after { is_after }
-import ./assembly {
-  AssemblyLine, Part, Work, are_best_buys, exact_handling, exact_supply, is_best_supply, is_forgone,
-  is_listed, is_work, part_lacks, runs_short, supplies, supplies_all,
-}
+import ./assembly { AssemblyLine, Part, Work, is_listed, is_work, part_lacks }
 import ./bill { Charge, Line }
 import ./fabrication {
   Board, BoardShop, Fabrication, cost_with_stencils, exact_tooling, is_cheapest, makes_run,
 }
+import ./handling { exact_handling, is_forgone }
 import ./lookup { Unlisted }
 import ./numbers { Money, Percent, Positive, exact_percent, exact_price, is_nearest_share }
 import ./ordinary
@@ -19,6 +17,7 @@ import ./purchasing { Need, Purchase, exact_outlay, exact_used, lists_lots }
 import ./pricing { Factory, Job, Plan, Quote, Rush }
 import ./stencils { StencilNeed }
 import ./stock { Lots, Stencil, Stock, Tooling, lots_of }
+import ./supply { are_best_buys, exact_supply, is_best_supply, runs_short, supplies, supplies_all }
 
 // What holds of every quote. Each cost is on its own line of the right bill, with no other lines.
 pub spec fn is_sound(run: Quote, job: Job, factory: Factory) -> Bool {
