@@ -34,7 +34,7 @@ proof fn orders_cost_least(
   claim supplies_all(orders.values(), parts, have, line, quantity)
   claim exact_handling(orders.values(), line) == 0
   claim every others: [Purchase] {
-    if supplies_all(others, parts, have, line, quantity) and others.all(other => other.mine == 0) {
+    if supplies_all(others, parts, have, line, quantity) and not uses_mine(others) {
       orders.values().sum(exact_outlay) <= others.sum(exact_outlay)
     }
   } by {

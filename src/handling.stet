@@ -11,7 +11,7 @@ pub spec fn uses_mine(purchases: [Purchase]) -> Bool {
 
 // The whole fee if a run uses any of the customer's parts, and otherwise none of it.
 pub spec fn exact_handling(purchases: [Purchase], line: AssemblyLine) -> Int {
-  if purchases.all(purchase => purchase.mine == 0) { 0 } else { line.handling.units }
+  if uses_mine(purchases) { line.handling.units } else { 0 }
 }
 
 internal fn handling_for(purchases: Map<Text, Purchase>, line: AssemblyLine) -> Money {

@@ -9,7 +9,7 @@ import ./bill { Charge, Line }
 import ./fabrication {
   Board, BoardShop, Fabrication, cost_with_stencils, exact_tooling, is_cheapest, makes_run,
 }
-import ./handling { exact_handling, is_forgone }
+import ./handling { exact_handling }
 import ./lookup { Unlisted }
 import ./numbers { Money, Percent, Positive, exact_percent, exact_price, is_nearest_share }
 import ./ordinary
@@ -17,7 +17,9 @@ import ./purchasing { Need, Purchase, exact_outlay, exact_used, lists_lots }
 import ./pricing { Factory, Job, Plan, Quote, Rush }
 import ./stencils { StencilNeed }
 import ./stock { Lots, Stencil, Stock, Tooling, lots_of }
-import ./supply { are_best_buys, exact_supply, is_best_supply, runs_short, supplies, supplies_all }
+import ./supply {
+  Supply, exact_supply, has_forgone_saving, is_best_supply, runs_short, supplies, supplies_all,
+}
 
 // What holds of every quote. Each cost is on its own line of the right bill, with no other lines.
 pub spec fn is_sound(run: Quote, job: Job, factory: Factory) -> Bool {
@@ -31,13 +33,9 @@ pub spec fn is_sound(run: Quote, job: Job, factory: Factory) -> Bool {
     and is_after(run.after, job.have, plan)
 }
 
-// Whether a run's forgone saving is right, against any way of taking each part's best buy.
 pub spec fn gives_forgone_saving(run: Quote, job: Job, line: AssemblyLine) -> Bool {
-  every free: Map<Text, Purchase> {
-    if are_best_buys(free, job.parts, job.have, line, run.quantity) {
-      is_forgone(run.forgone_saving, run.purchases.values(), free.values(), line)
-    }
-  }
+  supply = Supply { purchases: run.purchases, forgone_saving: run.forgone_saving }
+  has_forgone_saving(supply, job.parts, job.have, line, run.quantity)
 }
 
 spec fn plan_of(run: Quote) -> Plan {

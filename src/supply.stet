@@ -124,6 +124,21 @@ pub spec fn is_best_supply(
     }
 }
 
+// Whether the forgone saving is right, against any way of taking each part's best buy.
+pub spec fn has_forgone_saving(
+  supply: Supply,
+  parts: Map<Text, Part>,
+  have: Stock,
+  line: AssemblyLine,
+  quantity: Int,
+) -> Bool {
+  every free: Map<Text, Purchase> {
+    if are_best_buys(free, parts, have, line, quantity) {
+      is_forgone(supply.forgone_saving, supply.purchases.values(), free.values(), line)
+    }
+  }
+}
+
 fn buy_part(part: Part, lots: Lots, line: AssemblyLine, quantity: Positive) -> Purchase? {
   proved require lists_lots(lots, line.packagings)
   claim if succeeds {
@@ -200,14 +215,7 @@ internal fn supply_run(
     is_best_supply(result.purchases, parts, have, line, quantity)
   }
 
-  claim if succeeds {
-    every free: Map<Text, Purchase> {
-      if are_best_buys(free, parts, have, line, quantity) {
-        is_forgone(result.forgone_saving, result.purchases.values(), free.values(), line)
-      }
-    }
-  }
-
+  claim if succeeds { has_forgone_saving(result, parts, have, line, quantity) }
   claim if succeeds {
     every _, part in parts { is_listed(part, line) }
   }
