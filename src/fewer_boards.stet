@@ -21,14 +21,7 @@ pub proof fn fewer_cost_no_more(few: Quote, many: Quote, job: Job, factory: Fact
     few.purchases, few.quantity, many.purchases, many.quantity, job.parts, job.have,
     factory.assembly,
   )
-  work_costs_no_more(plan_of(few), job.have, plan_of(many), job, factory)
-  if rush_of(job, factory) is some(rush) {
-    percent_rises(
-      rush.percent,
-      all_work(plan_of(few), job, factory),
-      all_work(plan_of(many), job, factory),
-    )
-  }
+  total_is_no_higher(plan_of(few), job, plan_of(many), job, factory)
 }
 
 proof fn boards_cost_no_more(
@@ -115,27 +108,4 @@ proof fn parts_cost_no_more(
   }
 
   prove trimmed.sum(exact_outlay) <= large.values().sum(exact_outlay)
-}
-
-// `few` starts from `have`, and `many` from what the job has.
-proof fn work_costs_no_more(few: Plan, have: Stock, many: Plan, job: Job, factory: Factory) {
-  require few.quantity <= many.quantity
-  require cost_with_stencils(few.fabrication, stencil_need_of(few, factory), have)
-    <= cost_with_stencils(many.fabrication, stencil_need_of(many, factory), job.have)
-  require few.surface == many.surface, few.through_hole == many.through_hole
-  require is_work(few.surface, job.parts.values(), factory.assembly, :surface)
-  require few.reused_stencils == reusable_stencils(few, have)
-  require many.reused_stencils == reusable_stencils(many, job.have)
-  claim 0 <= all_work(few, job, factory) <= all_work(many, job, factory)
-
-  sum_le(
-    job.tests.keys(),
-    name => test_cost(name, factory, few.quantity),
-    name => test_cost(name, factory, many.quantity),
-  )
-}
-
-proof fn percent_rises(percent: Percent, less: Int, more: Int) {
-  require 0 <= less <= more
-  claim exact_percent(percent, less) <= exact_percent(percent, more)
 }

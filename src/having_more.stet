@@ -15,16 +15,13 @@ spec fn has_all_lots(more: Lots, less: Lots) -> Bool {
 }
 
 pub proof fn more_costs_no_more(rich: Quote, richer: Job, poor: Quote, job: Job, factory: Factory) {
-  require identical(richer.board, job.board), identical(richer.parts, job.parts)
-  require identical(richer.tests, job.tests),
-    richer.rush == job.rush,
-    has_all(richer.have, job.have)
+  require is_same_work(richer, job), has_all(richer.have, job.have)
   require is_sound(rich, richer, factory),
     is_sound(poor, job, factory),
     rich.quantity == poor.quantity
   claim rich.total <= poor.total
 
-  more_tooling_costs_no_more(
+  more_tooling_and_stencils_cost_no_more(
     rich.fabrication,
     richer.have,
     poor.fabrication,
@@ -38,17 +35,10 @@ pub proof fn more_costs_no_more(rich: Quote, richer: Job, poor: Quote, job: Job,
     rich.purchases, richer.have, poor.purchases, job.have, job.parts, factory.assembly,
     poor.quantity,
   )
-  work_costs_no_more(plan_of(rich), richer.have, plan_of(poor), job, factory)
-  if rush_of(job, factory) is some(rush) {
-    percent_rises(
-      rush.percent,
-      all_work(plan_of(rich), job, factory),
-      all_work(plan_of(poor), job, factory),
-    )
-  }
+  total_is_no_higher(plan_of(rich), richer, plan_of(poor), job, factory)
 }
 
-proof fn more_tooling_costs_no_more(
+proof fn more_tooling_and_stencils_cost_no_more(
   rich: Fabrication,
   more: Stock,
   poor: Fabrication,

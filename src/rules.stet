@@ -1,7 +1,7 @@
 // Says what a right quote is, for the claims on `quote`. None of this runs, and it calls none of
 // the code that works out a price, so that a slip there can't change both.
 
-part fewer_boards, having_more, next_have, total_fits
+part fewer_boards, having_more, lower_total, next_have, total_fits
 
 import ./after { is_after }
 import ./assembly { AssemblyLine, Part, Work, is_listed, is_work, part_lacks }
