@@ -156,62 +156,69 @@ fn Class.shortfall(self, board: Board) -> Shortfall {
     else if @prices.any(price => price.layers == board.layers) { :size } else { :layers }
 }
 
-pub spec fn exact_tooling(plan: Fabrication) -> Int {
-  if plan.is_tooling_reused { 0 } else { plan.price.tooling.units }
+pub spec fn exact_tooling(way: Fabrication) -> Int {
+  if way.is_tooling_reused { 0 } else { way.price.tooling.units }
 }
 
-pub spec fn exact_cost(plan: Fabrication) -> Int { exact_tooling(plan) + plan.panels_cost.units }
-
-// All that depends on the class and the panel.
-pub spec fn cost_with_stencils(plan: Fabrication, stencil_need: StencilNeed, have: Stock) -> Int {
-  exact_cost(plan) + exact_stencils(stencil_need, plan.price.panel, have)
+// The tooling and the panels, in cents.
+pub spec fn exact_cost_without_stencils(way: Fabrication) -> Int {
+  exact_tooling(way) + way.panels_cost.units
 }
 
-// Whether a plan reuses tooling just if the customer has it, for that class, panel and layers.
-spec fn counts_tooling(plan: Fabrication, have: Stock) -> Bool {
-  PanelPrice { panel, layers, .. } = plan.price
-  plan.is_tooling_reused == have.tooling.has(Tooling { class: plan.class, panel, layers })
+// All that depends on the class and the panel, in cents.
+pub spec fn exact_cost_with_stencils(
+  way: Fabrication,
+  stencil_need: StencilNeed,
+  have: Stock,
+) -> Int {
+  exact_cost_without_stencils(way) + exact_stencils(stencil_need, way.price.panel, have)
 }
 
-// Whether a plan has just enough panels for the run, and pays for each.
-pub spec fn holds_run(plan: Fabrication, shop: BoardShop, board: Board, quantity: Int) -> Bool {
-  layout = plan.layout
-  plan.price.layers == board.layers
-    and shop.panels.get(plan.price.panel) is some(panel)
+// Whether a way reuses tooling just if the customer has it, for that class, panel and layers.
+spec fn counts_tooling(way: Fabrication, have: Stock) -> Bool {
+  PanelPrice { panel, layers, .. } = way.price
+  way.is_tooling_reused == have.tooling.has(Tooling { class: way.class, panel, layers })
+}
+
+// Whether a way has just enough panels for the run, and pays for each.
+pub spec fn holds_run(way: Fabrication, shop: BoardShop, board: Board, quantity: Int) -> Bool {
+  layout = way.layout
+  way.price.layers == board.layers
+    and shop.panels.get(way.price.panel) is some(panel)
     and grid_fits(layout.columns, layout.rows, layout.is_rotated, board.size, panel)
     and layout.boards == layout.columns * layout.rows
-    and (plan.panels - 1) * layout.boards < quantity <= plan.panels * layout.boards
-    and plan.panels_cost.units == plan.panels * plan.price.per_panel.units
+    and (way.panels - 1) * layout.boards < quantity <= way.panels * layout.boards
+    and way.panels_cost.units == way.panels * way.price.per_panel.units
 }
 
 // Whether it also uses a class that supports the board, at one of that class's own prices.
 pub spec fn makes_run(
-  plan: Fabrication,
+  way: Fabrication,
   shop: BoardShop,
   board: Board,
   have: Stock,
   quantity: Int,
 ) -> Bool {
-  shop.classes.get(plan.class) is some(class)
+  shop.classes.get(way.class) is some(class)
     and supports(class, board)
-    and class.prices.has(plan.price)
-    and counts_tooling(plan, have)
-    and holds_run(plan, shop, board, quantity)
+    and class.prices.has(way.price)
+    and counts_tooling(way, have)
+    and holds_run(way, shop, board, quantity)
 }
 
 // Whether it also costs no more, with its stencils, than any other class, panel and grid of boards
 // that makes the run.
 pub spec fn is_cheapest(
-  plan: Fabrication,
+  way: Fabrication,
   shop: BoardShop,
   board: Board,
   stencil_need: StencilNeed,
   have: Stock,
   quantity: Int,
 ) -> Bool {
-  makes_run(plan, shop, board, have, quantity) and every other: Fabrication {
+  makes_run(way, shop, board, have, quantity) and every other: Fabrication {
     if makes_run(other, shop, board, have, quantity) {
-      is_no_dearer(plan, other, stencil_need, have)
+      is_no_dearer(way, other, stencil_need, have)
     }
   }
 }
@@ -222,13 +229,13 @@ spec fn is_no_dearer(
   stencil_need: StencilNeed,
   have: Stock,
 ) -> Bool {
-  best is some(plan)
-    and cost_with_stencils(plan, stencil_need, have)
-      <= cost_with_stencils(other, stencil_need, have)
+  best is some(way)
+    and exact_cost_with_stencils(way, stencil_need, have)
+      <= exact_cost_with_stencils(other, stencil_need, have)
 }
 
 // Returns none if the price is for other layers, or the board is too big for its panel.
-fn BoardShop.plan_at(
+fn BoardShop.way_at(
   self,
   class: Str,
   price: PanelPrice,
@@ -237,11 +244,11 @@ fn BoardShop.plan_at(
   quantity: Positive,
 ) -> Fabrication? {
   claim if succeeds { (result is not none) == has_room(price, self, board) }
-  claim if succeeds and result is some(plan) {
-    plan.class == class
-      and plan.price == price
-      and counts_tooling(plan, have)
-      and holds_run(plan, self, board, quantity)
+  claim if succeeds and result is some(way) {
+    way.class == class
+      and way.price == price
+      and counts_tooling(way, have)
+      and holds_run(way, self, board, quantity)
   }
 
   claim if succeeds {
@@ -250,13 +257,15 @@ fn BoardShop.plan_at(
           and other.price == price
           and counts_tooling(other, have)
           and holds_run(other, self, board, quantity) {
-        result is some(plan) and exact_cost(plan) <= exact_cost(other)
+        result is some(way)
+          and exact_cost_without_stencils(way) <= exact_cost_without_stencils(other)
       }
     }
   }
 
   claim if ordinary.shop(self) and ordinary.price(price) and quantity <= ordinary.max_quantity {
-    succeeds and if result is some(plan) { exact_cost(plan) <= ordinary.max_board_cents }
+    succeeds
+      and if result is some(way) { exact_cost_without_stencils(way) <= ordinary.max_board_cents }
   }
 
   if price.layers != board.layers { return none }
@@ -306,10 +315,11 @@ internal fn Fabrication.tooling_cost(self) -> Money {
   if @is_tooling_reused { 0 } else { @price.tooling }
 }
 
-fn Fabrication.cost(self) -> Money { add_money(@tooling_cost(), @panels_cost) }
+fn Fabrication.cost_without_stencils(self) -> Money { add_money(@tooling_cost(), @panels_cost) }
 
-fn Fabrication.cents_with(self, stencil_need: StencilNeed, have: Stock) -> i128 {
-  stencil_need.cents_on(@price.panel, have) + @cost().units
+// This is wide, as the charge for stencils is.
+fn Fabrication.cents_with_stencils(self, stencil_need: StencilNeed, have: Stock) -> i128 {
+  stencil_need.cents_on(@price.panel, have) + @cost_without_stencils().units
 }
 
 // Returns the way with the least cost of tooling, stencils and panels, and of those, the first
@@ -337,7 +347,11 @@ internal fn BoardShop.cheapest(
   claim if fails NoClass(refusal) { not can_make(self, board) and explains(refusal, self, board) }
 
   claim if ordinary.shop(self) and quantity <= ordinary.max_quantity {
-    if succeeds { exact_cost(result) <= ordinary.max_board_cents } else { never fails TooLarge }
+    if succeeds {
+      exact_cost_without_stencils(result) <= ordinary.max_board_cents
+    } else {
+      never fails TooLarge
+    }
   }
 
   var best: Fabrication? = none
@@ -357,7 +371,7 @@ internal fn BoardShop.cheapest(
     spec earlier = best
     for at, price in class.prices {
       invariant best is not none or not class.prices[..at].any(row => has_room(row, self, board))
-      invariant if earlier is some(plan) { is_no_dearer(best, plan, stencil_need, have) }
+      invariant if earlier is some(way) { is_no_dearer(best, way, stencil_need, have) }
       invariant every other: Fabrication {
         if other.class == name
             and class.prices[..at].has(other.price)
@@ -366,13 +380,14 @@ internal fn BoardShop.cheapest(
         }
       }
 
-      plan = @plan_at(name, price, board, have, quantity) else continue
+      way = @way_at(name, price, board, have, quantity) else continue
       if best is some(rival)
-          and rival.cents_with(stencil_need, have) <= plan.cents_with(stencil_need, have) {
+          and rival.cents_with_stencils(stencil_need, have)
+            <= way.cents_with_stencils(stencil_need, have) {
         continue
       }
 
-      best = plan
+      best = way
     }
   }
 

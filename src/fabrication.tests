@@ -39,8 +39,8 @@ const shop = BoardShop {
 const no_stencils = StencilNeed { ..no_stencil_need, price: 25 }
 
 test "a feature that's exactly at a class's limit is supported" {
-  plan = shop.cheapest(board, no_stencils, Stock {}, 5)
-  expect (plan.class, plan.panels, plan.panels_cost) == ("standard", 2, 20)
+  way = shop.cheapest(board, no_stencils, Stock {}, 5)
+  expect (way.class, way.panels, way.panels_cost) == ("standard", 2, 20)
 }
 
 test "one feature is enough to need a finer class" {
@@ -77,8 +77,8 @@ fn tooling(class: Str, panel: Str, layers: Positive = 2) -> Stock {
 }
 
 test "tooling that I have can make a dearer class the cheapest" {
-  plan = shop.cheapest(board, no_stencils, tooling("fine", "large"), 5)
-  expect (plan.class, plan.is_tooling_reused, plan.cost()) == ("fine", true, 20)
+  way = shop.cheapest(board, no_stencils, tooling("fine", "large"), 5)
+  expect (way.class, way.is_tooling_reused, way.cost_without_stencils()) == ("fine", true, 20)
 }
 
 test "tooling that I have is passed over if its panels cost more, or as much as an earlier class" {

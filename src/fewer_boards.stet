@@ -37,10 +37,10 @@ proof fn boards_cost_no_more(
   require is_cheapest(small, shop, board, stencil_need, have, few),
     makes_run(large, shop, board, have, many),
     few <= many
-  claim cost_with_stencils(small, stencil_need, have)
-    <= cost_with_stencils(large, stencil_need, have)
+  claim exact_cost_with_stencils(small, stencil_need, have)
+    <= exact_cost_with_stencils(large, stencil_need, have)
 
-  // The larger run's plan would do, without the panels that the smaller doesn't need.
+  // The larger run's way would do, without the panels that the smaller doesn't need.
   panels = (few + large.layout.boards - 1) / large.layout.boards
   prove 1 <= panels <= large.panels
   cents = panels * large.price.per_panel.units

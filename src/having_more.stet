@@ -51,7 +51,8 @@ proof fn more_tooling_and_stencils_cost_no_more(
   require is_cheapest(rich, shop, board, stencil_need, more, quantity),
     makes_run(poor, shop, board, less, quantity),
     has_all(more, less)
-  claim cost_with_stencils(rich, stencil_need, more) <= cost_with_stencils(poor, stencil_need, less)
+  claim exact_cost_with_stencils(rich, stencil_need, more)
+    <= exact_cost_with_stencils(poor, stencil_need, less)
 
   // The same class and panel would do, and their tooling and stencils might now be free.
   tooling = Tooling { class: poor.class, panel: poor.price.panel, layers: poor.price.layers }

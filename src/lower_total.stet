@@ -15,8 +15,8 @@ spec fn is_same_work(job: Job, other: Job) -> Bool {
 proof fn total_is_no_higher(low: Plan, low_job: Job, high: Plan, high_job: Job, factory: Factory) {
   require is_same_work(low_job, high_job), low.quantity <= high.quantity
   require is_planned(low, low_job, factory), is_planned(high, high_job, factory)
-  require cost_with_stencils(low.fabrication, stencil_need_of(low, factory), low_job.have)
-    <= cost_with_stencils(high.fabrication, stencil_need_of(high, factory), high_job.have)
+  require exact_cost_with_stencils(low.fabrication, stencil_need_of(low, factory), low_job.have)
+    <= exact_cost_with_stencils(high.fabrication, stencil_need_of(high, factory), high_job.have)
   require exact_supply(low.purchases.values(), factory.assembly)
     <= exact_supply(high.purchases.values(), factory.assembly)
   claim exact_total(low, low_job, factory) <= exact_total(high, high_job, factory)

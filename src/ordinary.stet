@@ -2,7 +2,7 @@
 // input. A larger job is still quoted, as long as its counts and amounts fit in 64 bits.
 
 import ./assembly { AssemblyLine, Part, Work }
-import ./fabrication { BoardShop, PanelPrice, exact_cost }
+import ./fabrication { BoardShop, PanelPrice, exact_cost_without_stencils }
 import ./numbers { Money }
 import ./panels { Panel }
 import ./purchasing { Need, Offer, Packaging, Purchase, exact_outlay }
@@ -102,7 +102,7 @@ spec fn work(counts: Work) -> Bool {
 
 pub spec fn plan(run: Plan) -> Bool {
   run.quantity <= max_quantity
-    and exact_cost(run.fabrication) <= max_board_cents
+    and exact_cost_without_stencils(run.fabrication) <= max_board_cents
     and work(run.surface)
     and work(run.through_hole)
     and run.reused_stencils <= run.surface.sides

@@ -7,7 +7,7 @@ import ./after { is_after }
 import ./assembly { AssemblyLine, Part, Work, is_listed, is_work, part_lacks }
 import ./bill { Charge, Line }
 import ./fabrication {
-  Board, BoardShop, Fabrication, cost_with_stencils, exact_tooling, is_cheapest, makes_run,
+  Board, BoardShop, Fabrication, exact_cost_with_stencils, exact_tooling, is_cheapest, makes_run,
 }
 import ./handling { exact_handling }
 import ./lookup { Unlisted }
