@@ -199,6 +199,9 @@ pub spec fn makes_run(
   have: Stock,
   quantity: Int,
 ) -> Bool {
+  // So when a board is refused because no class can make it, there's no way to make any run.
+  claim if result { can_make(shop, board) }
+
   shop.classes.get(way.class) is some(class)
     and supports(class, board)
     and class.prices.has(way.price)
@@ -331,17 +334,8 @@ internal fn BoardShop.cheapest(
   have: Stock,
   quantity: Positive,
 ) -> Fabrication {
-  claim if succeeds { makes_run(result, self, board, have, quantity) }
   claim if succeeds {
-    every other: Fabrication {
-      if makes_run(other, self, board, have, quantity) {
-        is_no_dearer(result, other, stencil_need, have)
-      }
-    }
-  }
-
-  claim if fails NoClass(_) {
-    every other: Fabrication { not makes_run(other, self, board, have, quantity) }
+    is_cheapest(result, self, board, stencil_need, have, quantity)
   }
 
   claim if fails NoClass(refusal) { not can_make(self, board) and explains(refusal, self, board) }
