@@ -24,7 +24,7 @@ pub fn report(quotes: [Quote]) -> Text {
 fn advice_for(run: Quote) -> Text? {
   saving = try run.forgone_saving
   "For a run of {run.quantity.with_commas()}, don't send my parts: "
-    + "they'd save {saving.text().with_commas()}, less than the handling fee."
+    + "they'd save {amount(saving)}, less than the handling fee."
 }
 
 fn summary_rows(quotes: [Quote]) -> List<Row> {
@@ -47,13 +47,9 @@ fn summary_rows(quotes: [Quote]) -> List<Row> {
   ]
   totals: List<Row> = [
     [],
-    row("Total", quotes, run => run.total.text().with_commas()),
-    row("Cost of each board", quotes, run => run.average.text().with_commas()),
-    row(
-      "  of which one-time",
-      quotes,
-      run => share(run.one_time.total, run.quantity).text().with_commas(),
-    ),
+    row("Total", quotes, run => amount(run.total)),
+    row("Cost of each board", quotes, run => amount(run.average)),
+    row("  of which one-time", quotes, run => amount(share(run.one_time.total, run.quantity))),
   ]
 
   counts
@@ -67,59 +63,65 @@ fn bill_rows(title: Str, bills: [Bill]) -> List<Row> {
   var rows: List<Row> = [[], [title]]
   for at, item in bills[0].items {
     if bills.all(costs => costs.items[at].amount == 0) { continue }
-    rows.push(
-      row("  {label(item.charge)}", bills, costs => costs.items[at].amount.text().with_commas())
-    )
+    rows.push(row("  {label(item.charge)}", bills, costs => amount(costs.items[at].amount)))
   }
 
-  rows.push(row("  Subtotal", bills, costs => costs.total.text().with_commas()))
+  rows.push(row("  Subtotal", bills, costs => amount(costs.total)))
   rows
 }
 
+// The columns of the table of parts, from left to right.
+table Column | title: Str  | align: unicode.Align {
+  part       | "Part"      | :left
+  boards     | "Boards"    | :right
+  placed     | "Placed"    | :right
+  spare      | "Spare"     | :right
+  mine       | "Mine"      | :right
+  lot        | "From lot"  | :left
+  bought     | "Bought"    | :right
+  each       | "Each"      | :right
+  cost       | "Cost"      | :right
+  packaging  | "Packaging" | :left
+  left       | "Left"      | :left
+}
+
 fn purchase_table(quotes: [Quote]) -> Text {
-  var rows: List<Row> = [
-    [
-      "Part", "Boards", "Placed", "Spare", "Mine", "From lot", "Bought", "Each", "Cost",
-      "Packaging", "Left",
-    ],
-  ]
+  var rows: List<Row> = [Column.all.map(column => Text(column.title))]
   for name, _ in quotes[0].purchases {
-    for at, run in quotes {
-      purchase = run.purchases[name]
-      rows.push([
-        if at == 0 { name } else { "" },
-        run.quantity.with_commas(),
-        purchase.need.placed.with_commas(),
-        purchase.spares.with_commas(),
-        purchase.mine.with_commas(),
-        purchase.lot else "",
-        purchase.bought.with_commas(),
-        purchase.offer.map(offer => offer.each.text().with_commas()) else "",
-        purchase.cost.text().with_commas(),
-        purchase.offer?.packaging else "",
-        if run.after.parts.get(name) is some(lots) { list_lots(lots) } else { "0" },
-      ])
-    }
+    for at, run in quotes { rows.push(purchase_row(name, run, shows_name: at == 0)) }
   }
 
-  unicode.format_table(rows, [
-    :left,
-    :right,
-    :right,
-    :right,
-    :right,
-    :left,
-    :right,
-    :right,
-    :right,
-    :left,
-    :left,
-  ])
+  unicode.format_table(rows, Column.all.map(column => column.align))
+}
+
+fn purchase_row(name: Str, run: Quote, shows_name: Bool) -> Row {
+  purchase = run.purchases[name]
+  Column.all.map(column => match column {
+    :part => if shows_name { Text(name) } else { "" }
+    :boards => run.quantity.with_commas()
+    :placed => purchase.need.placed.with_commas()
+    :spare => purchase.spares.with_commas()
+    :mine => purchase.mine.with_commas()
+    :lot => purchase.lot else ""
+    :bought => purchase.bought.with_commas()
+    :each => purchase.offer.map(offer => amount(offer.each)) else ""
+    :cost => amount(purchase.cost)
+    :packaging => purchase.offer?.packaging else ""
+    :left => if run.after.parts.get(name) is some(lots) { list_lots(lots) } else { "0" }
+  })
 }
 
 fn list_lots(lots: Lots) -> Text {
-  lots.map((packaging, held) => "{held.with_commas()} {packaging}").join(", ")
+  var listed = ""
+  for packaging, held in lots {
+    if not listed.is_empty() { listed.add(", ") }
+    listed.add("{held.with_commas()} {packaging}")
+  }
+
+  listed
 }
+
+fn amount<D: Decimal>(value: D) -> Text { value.text().with_commas() }
 
 fn row<T>(title: Str, columns: [T], cell: fn(T) -> Text) -> Row {
   [Text(title)] + columns.map(cell)
