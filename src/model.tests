@@ -3,200 +3,16 @@
 
 import json
 import ../pcb_quote { quote }
-import ./assembly { AssemblyLine, Mount, Package, Part, Work }
+import ./assembly { AssemblyLine, Mount, Part, Work }
 import ./bill { Charge, Item }
-import ./fabrication { Board, BoardShop, Class, Fabrication, Features, NoClass, PanelPrice }
-import ./numbers { Clearance, FeatureSize, Length, Money, Percent, Positive, UnitPrice }
+import ./fabrication { Board, BoardShop, Fabrication, NoClass }
+import ./numbers { Length, Money, Positive, UnitPrice }
 import ./panels { Layout, Outline, Panel }
-import ./pcb-quote/report { report }
-import ./pricing { Factory, Job, Plan, Quote, Rush, TestPrice }
-import ./purchasing { Need, Offer, Packaging, Purchase }
+import ./pricing { Factory, Job, Plan, Rush }
+import ./purchasing { Need, Offer, Purchase }
+import ./samples { Few, Sample, up_to_forty }
 import ./stock { Lots, Side, Stencil, Stock, Tooling }
 import ./supply { TooFew }
-
-// The numbers are small, so that ties, exact fits and refusals are all common.
-type Few = Int where 0 <= it <= 3
-type Some = Int where 1 <= it <= 12
-type Price = Int where 0 <= it <= 3000
-
-data PanelSample { width: Some, height: Some, border: Few, gap: Few }
-
-data ClassSample {
-  trace: Few,
-  spacing: Few,
-  drill: Few,
-  has_flex: Bool,
-  prices: [(Price, Price); 3],
-}
-
-data OfferSample { is_reel: Bool, each: Price, minimum: Some, multiple: Some }
-
-data PartSample {
-  package: Few,
-  pins: Some,
-  sides: Sides,
-  top: Some,
-  bottom: Some,
-  offer: OfferSample,
-  other_offers: [OfferSample?; 3],
-}
-
-type Sides = top | bottom | both
-
-// There's a flag for each class, panel and layer count, and lots for each part.
-data StockSample { tooling: [Bool; 12], stencils: [StencilSample?; 4], lots: [[LotSample?; 2]; 4] }
-
-data StencilSample { side: Side, panel: Int where 0 <= it <= 1 }
-
-data LotSample { is_reel: Bool, tens: Int where 0 <= it <= 40, ones: Int where 0 <= it <= 9 }
-
-data Sample {
-  size: (Some, Some),
-  smallest: (Few, Few, Few),
-  needs_flex: Bool,
-  has_four_layers: Bool,
-  parts: [PartSample?; 4],
-  wanted_tests: [Few?; 3],
-  wanted_rush: Few?,
-  have: StockSample?,
-  panels: [PanelSample; 2],
-  classes: [ClassSample; 3],
-  packages: [(Mount, Price, Price, Few); 4],
-  packagings: [(Price, Few); 2],
-  charges: [Price; 3],
-  handling: Price?,
-  tests: [(Price, Price); 4],
-  rushes: [(Price, Price); 4],
-}
-
-fn features(trace: Int, spacing: Int, drill: Int) -> Features {
-  Features {
-    trace: FeatureSize.units(trace),
-    spacing: FeatureSize.units(spacing),
-    drill: FeatureSize.units(drill),
-  }
-}
-
-fn flex(is_listed: Bool) -> List<Text> {
-  if is_listed { ["flex"] } else { [] }
-}
-
-fn PartSample.part(self) -> Part {
-  Part {
-    package: "{@package}",
-    pins: @pins,
-    top: if @sides == :bottom { 0 } else { @top },
-    bottom: if @sides == :top { 0 } else { @bottom },
-    offers: ([@offer] + @other_offers.filter_map(offer => offer)).map(offer => Offer {
-      packaging: if offer.is_reel { "1" } else { "0" },
-      each: UnitPrice.units(offer.each * 7),
-      minimum: offer.minimum * offer.minimum,
-      multiple: offer.multiple,
-    }),
-  }
-}
-
-fn StockSample.stock(self, parts: Map<Text, Part>) -> Stock {
-  var have = Stock {}
-  for stencil in @stencils.filter_map(stencil => stencil) {
-    have.stencils.add(Stencil { side: stencil.side, panel: "{stencil.panel}" })
-  }
-
-  for at, is_owned in @tooling {
-    if is_owned {
-      layers: Positive = if at < 6 { 2 } else { 4 }
-      have.tooling.add(Tooling { class: "{at / 2 % 3}", panel: "{at % 2}", layers })
-    }
-  }
-
-  for at, lots in @lots {
-    if not parts.has("{at}") { continue }
-    for lot in lots.filter_map(lot => lot) {
-      have.parts.get_or_insert("{at}", Map())[if lot.is_reel { "1" } else { "0" }] =
-        lot.tens * 10 + lot.ones
-    }
-  }
-
-  have
-}
-
-fn Sample.job(self, quantities: List<Int>) -> Job {
-  var parts = Map<Text, Part>()
-  for at, sample in @parts {
-    if sample is some(part) { parts["{at}"] = part.part() }
-  }
-
-  Job {
-    board: Board {
-      size: Outline { width: Length.units(@size.0), height: Length.units(@size.1) },
-      layers: if @has_four_layers { 4 } else { 2 },
-      smallest: features(@smallest.0 + 2, @smallest.1 + 2, @smallest.2 + 2),
-      processes: flex(@needs_flex),
-    },
-    parts,
-    tests: Set.of(@wanted_tests.filter_map(at => Text("{try at}"))),
-    rush: @wanted_rush.map(at => Text("{at}")),
-    quantities: quantities.map(quantity => Positive(quantity)),
-    have: @have.map(sample => sample.stock(parts)) else Stock {},
-  }
-}
-
-fn ClassSample.class(self) -> Class {
-  Class {
-    smallest: features(@trace + 1, @spacing + 1, @drill + 1),
-    processes: flex(@has_flex),
-    prices: List.filled_by(3, at => PanelPrice {
-      layers: if at == 2 { 4 } else { 2 },
-      panel: "{at % 2}",
-      tooling: Money.units(@prices[at].0),
-      per_panel: Money.units(@prices[at].1),
-    }),
-  }
-}
-
-// Names the items "0", "1" and so on.
-fn numbered<T: Owned + Copy>(items: [T]) -> Map<Text, T> {
-  Map.of_pairs(List.filled_by(items.size, at => ("{at}", items[at])))
-}
-
-fn Sample.factory(self) -> Factory {
-  charges = @charges.map(cents => Money.units(cents))
-  Factory {
-    fabrication: BoardShop {
-      panels: numbered(@panels.map(panel => Panel {
-        width: Length.units(panel.width * 2 + 8),
-        height: Length.units(panel.height * 2 + 8),
-        border: Clearance.units(panel.border),
-        gap: Clearance.units(panel.gap),
-      })),
-      classes: numbered(@classes.map(class => class.class())),
-    },
-    assembly: AssemblyLine {
-      stencil: charges[0],
-      surface_setup: charges[1],
-      through_hole_setup: charges[2],
-      handling: Money.units(@handling else 0),
-      packages: numbered(@packages.map(((mount, per_joint, percent, minimum_spares)) => Package {
-        mount,
-        per_joint: UnitPrice.units(per_joint),
-        spare_percent: Percent.units(percent),
-        minimum_spares,
-      })),
-      packagings: numbered(@packagings.map(((cents, lost)) => Packaging {
-        loading: Money.units(cents),
-        lost,
-      })),
-    },
-    tests: numbered(@tests.map(((setup, per_board)) => TestPrice {
-      setup: Money.units(setup),
-      per_board: Money.units(per_board),
-    })),
-    rushes: numbered(@rushes.map(((fee, percent)) => Rush {
-      fee: Money.units(fee),
-      percent: Percent.units(percent * 7),
-    })),
-  }
-}
 
 fn rounded_up(amount: Int, unit: Int) -> Int {
   amount / unit + if amount % unit > 0 { 1 } else { 0 }
@@ -226,7 +42,12 @@ fn fullest_layout(size: Outline, panel: Panel) -> Layout {
 }
 
 // Every way to make the bare boards, in the order that settles a tie.
-fn ways_to_make(board: Board, have: Stock, shop: BoardShop, quantity: Int) -> List<Fabrication> {
+pub fn ways_to_make(
+  board: Board,
+  have: Stock,
+  shop: BoardShop,
+  quantity: Int,
+) -> List<Fabrication> {
   var ways = List<Fabrication>()
   for name, class in shop.classes {
     if class.smallest.trace > board.smallest.trace
@@ -328,7 +149,7 @@ fn invoiced(orders: [Purchase], line: AssemblyLine) -> Money {
   orders.sum(order => order.cost + order.loading) + handling_charge(orders, line)
 }
 
-fn count_work(job: Job, line: AssemblyLine, mount: Mount) -> Work {
+pub fn count_work(job: Job, line: AssemblyLine, mount: Mount) -> Work {
   parts = job.parts.values().filter(part => line.packages[part.package].mount == mount)
   has_top = parts.any(part => part.top > 0)
   has_bottom = parts.any(part => part.bottom > 0)
@@ -345,7 +166,7 @@ fn count_work(job: Job, line: AssemblyLine, mount: Mount) -> Work {
   work
 }
 
-fn stencils_for(surface: Work) -> List<Side> {
+pub fn stencils_for(surface: Work) -> List<Side> {
   Side.all.filter(side => if side == :top { surface.has_top } else { surface.has_bottom })
 }
 
@@ -446,7 +267,7 @@ fn model_items(plan: Plan, job: Job, factory: Factory) -> (List<Item>, List<Item
 
 fn item(charge: Charge, amount: Money) -> Item { Item { charge, amount } }
 
-fn sum_of(items: [Item]) -> Money { items.sum(each => each.amount) }
+pub fn sum_of(items: [Item]) -> Money { items.sum(each => each.amount) }
 
 fn cost_of(count: Int, price: UnitPrice) -> Money {
   Money.units(rounded_up(count * price.units, 1000))
@@ -461,9 +282,6 @@ fn surcharge(work: Money, rush: Rush) -> Money {
 }
 
 type Many = Int where 41 <= it <= 1000
-type Huge = Int where 41 <= it <= 1_000_000_000
-
-const up_to_forty = List.filled_by(40, at => at + 1)
 
 fn expect_as_modeled(job: Job, factory: Factory) {
   runs = quote(job, factory) catch e {
@@ -499,122 +317,13 @@ test "quotes agree with the model" (sample: Sample, many: Many) {
   expect_as_modeled(sample.job(up_to_forty + [Int(many)]), sample.factory())
 }
 
-test "so do quotes and refusals when a part has no offers" (sample: Sample, scarce: Few) {
+test "quotes and refusals agree with the model if a part has no offers" (
+  sample: Sample,
+  scarce: Few,
+) {
   for quantity in up_to_forty {
     var job = sample.job([quantity])
     if edit job.parts.get("{scarce}") is some(part) { part.offers = [] }
     expect_as_modeled(job, sample.factory())
   }
-}
-
-test "fewer boards never cost more in total" (sample: Sample, huge: Huge) {
-  job = sample.job(up_to_forty + [Int(huge), huge + 1])
-  runs = quote(job, sample.factory()) catch NoClass(_) { return }
-  expect runs.map(run => run.total).is_sorted()
-}
-
-test "a job's bills have the same charges at every quantity" (sample: Sample) {
-  runs = quote(sample.job([1, 1000]), sample.factory()) catch NoClass(_) { return }
-  charges = runs.map(run => (run.one_time.items + run.per_board.items).map(item => item.charge))
-  expect charges[0] == charges[1]
-}
-
-fn count_of(part: Str, have: Stock) -> Int { have.parts.get(part)?.values().sum() else 0 }
-
-test "no part appears or vanishes, from one run to the next" (sample: Sample, runs: [Some; 4]) {
-  var job = sample.job([1])
-  for quantity in runs {
-    job.quantities = [quantity]
-    run = (quote(job, sample.factory()) catch NoClass(_) { return })[0]
-    for name, order in run.purchases {
-      expect count_of(name, job.have) + order.bought
-        == order.need.placed + order.spares + count_of(name, run.after)
-      expect order.mine <= if order.lot is some(lot) { job.have.parts[name][lot] } else { 0 }
-    }
-
-    job.have = json.decode_strict<Stock>(json.encode(run.after))
-  }
-}
-
-// One of several runs, each of which starts from what the last one left.
-data Reorder { quantity: Int where 1 <= it <= 200, has_four_layers: Bool }
-
-fn Reorder.job(self, sample: Sample, have: Stock) -> Job {
-  Job { ..Sample { ..sample, has_four_layers: @has_four_layers }.job([@quantity]), have }
-}
-
-// This keeps the factory's own record of the tooling and stencils that it has made.
-test "a reorder pays for just what isn't made yet, at the least cost" (
-  sample: Sample,
-  reorders: [Reorder; 6],
-) {
-  factory = sample.factory()
-  var have = Stock {}, tooled = Set<(Text, PanelPrice)>(), cut = Set<(Side, Text)>()
-  for reorder in reorders {
-    job = reorder.job(sample, have)
-    run = (quote(job, factory) catch NoClass(_) { continue })[0]
-    sides = stencils_for(count_work(job, factory.assembly, :surface))
-    ways = ways_to_make(job.board, Stock {}, factory.fabrication, run.quantity)
-    invoices = ways.map(way => {
-      tooling: Money = if tooled.has((way.class, way.price)) { 0 } else { way.price.tooling }
-      uncut = sides.count(side => not cut.has((side, way.price.panel)))
-      tooling + factory.assembly.stencil * uncut + way.panels_cost
-    })
-
-    Fabrication { class, price, .. } = run.fabrication
-    chosen = ways.find_where(way => way.class == class and way.price == price)
-      else panic("this isn't a way to make the board")
-    items = run.one_time.items + run.per_board.items
-    quoted = sum_of(items.filter(line => line.charge is :tooling | :stencils | :panels))
-    expect quoted == invoices[chosen]
-    expect invoices.min() == quoted
-
-    tooled.add((class, price))
-    for side in sides { cut.add((side, price.panel)) }
-    have = run.after
-  }
-}
-
-test "having more never raises a total" (sample: Sample, gift: StockSample) {
-  job = sample.job(up_to_forty)
-  extra = gift.stock(job.parts)
-  var more = copy job.have
-  more.tooling.add_all(extra.tooling)
-  more.stencils.add_all(extra.stencils)
-  for name, lots in extra.parts {
-    for lot, held in lots {
-      more.parts.get_or_insert(name, Map()).get_or_insert(lot, 0) += held
-    }
-  }
-
-  runs = quote(job, sample.factory()) catch NoClass(_) { return }
-  for at, run in quote(Job { ..job, have: more }, sample.factory()) {
-    expect run.total <= runs[at].total
-  }
-}
-
-fn takes_my_parts(run: Quote) -> Bool { run.purchases.any((_, order) => order.mine > 0) }
-
-test "I'm told of just the runs that the fee alone keeps from using my parts" (sample: Sample) {
-  job = sample.job(up_to_forty + [1000, 1])
-  runs = quote(job, sample.factory()) catch NoClass(_) { return }
-  var advice = List<Text>()
-  for at, free in quote(job, Sample { ..sample, handling: none }.factory()) {
-    run = runs[at]
-    if takes_my_parts(free) and not takes_my_parts(run) {
-      saving = run.total - free.total
-      expect run.forgone_saving == saving
-      advice.push(
-        "For a run of {run.quantity.with_commas()}, don't send my parts: "
-          + "they'd save {saving.text().with_commas()}, less than the handling fee."
-      )
-    } else {
-      expect run.forgone_saving is none
-    }
-  }
-
-  // Four blank lines divide the tables, and a fifth comes only before advice.
-  sections = report(runs).split_text("\n\n").list()
-  expect sections.get(5)?.lines().join("\n")
-    == if advice.is_empty() { none } else { advice.join("\n") }
 }

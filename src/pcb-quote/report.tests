@@ -1,6 +1,7 @@
 import json
-import pcb_quote { Factory, Job, quote }
+import pcb_quote { Factory, Job, NoClass, quote }
 import server/scenarios { CommandResult }
+import ../samples { Sample, up_to_forty }
 import ./command {
   cells, eight_chips, factory_bytes, factory_charging, job_bytes, job_having, many_headers,
   run_changed, run_files, run_having, some_stock,
@@ -92,4 +93,21 @@ test "there's advice only if the fee is what keeps my parts from being used" wit
   )
   outcome = run_files(job_having(have), factory_charging(handling))
   expect (outcome.exit_code, outcome.stdout.contains("For a run of 5,")) == (0, is_advised)
+}
+
+test "any report ends with advice for just the runs that forgo a saving" (sample: Sample) {
+  runs = quote(sample.job(up_to_forty + [1000, 1]), sample.factory()) catch NoClass(_) { return }
+  var advice = List<Text>()
+  for run in runs {
+    saving = run.forgone_saving else continue
+    advice.push(
+      "For a run of {run.quantity.with_commas()}, don't send my parts: "
+        + "they'd save {saving.text().with_commas()}, less than the handling fee."
+    )
+  }
+
+  // Four blank lines divide the tables, and a fifth comes only before advice.
+  sections = report(runs).split_text("\n\n").list()
+  expect sections.get(5)?.lines().join("\n")
+    == if advice.is_empty() { none } else { advice.join("\n") }
 }
