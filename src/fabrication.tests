@@ -36,10 +36,18 @@ const shop = BoardShop {
   ]),
 }
 
-const no_stencils = StencilNeed { ..no_stencil_need, price: 25 }
+// None of these boards needs a stencil, so its price can't matter.
+fn choose(
+  wanted: Board,
+  quantity: Positive,
+  have: Stock = Stock {},
+  from: BoardShop = shop,
+) -> Fabrication {
+  from.cheapest(wanted, StencilNeed { ..no_stencil_need, price: 25 }, have, quantity)
+}
 
 test "a feature that's exactly at a class's limit is supported" {
-  way = shop.cheapest(board, no_stencils, Stock {}, 5)
+  way = choose(board, 5)
   expect (way.class, way.panels, way.panels_cost) == ("standard", 2, 20)
 }
 
@@ -54,14 +62,13 @@ test "one feature is enough to need a finer class" {
     Board { ..board, processes: ["via in pad"] },
     Board { ..board, layers: 4 },
   )
-  expect shop.cheapest(demanding, no_stencils, Stock {}, 5).class == "fine"
+  expect choose(demanding, 5).class == "fine"
 }
 
 test "dearer tooling pays off in a larger run, and a tie goes to the first class" {
-  // 90.00 against 100.00
-  expect shop.cheapest(board, no_stencils, Stock {}, 28).class == "standard"
-  expect shop.cheapest(board, no_stencils, Stock {}, 29).class == "fine"  // Both cost 100.00.
-  expect shop.cheapest(board, no_stencils, Stock {}, 64).class == "fine"  // 140.00 against 180.00
+  expect choose(board, 28).class == "standard"  // 90.00 against 100.00
+  expect choose(board, 29).class == "fine"      // Both cost 100.00.
+  expect choose(board, 64).class == "fine"      // 140.00 against 180.00
 }
 
 test "a tie within a class goes to its first price" {
@@ -69,7 +76,7 @@ test "a tie within a class goes to its first price" {
   var tied = copy shop
   tied.classes["standard"].prices =
     [first, second].map(panel => PanelPrice { layers: 2, panel, tooling: 20, per_panel: 10 })
-  expect tied.cheapest(board, no_stencils, Stock {}, 4).price.panel == first
+  expect choose(board, 4, from: tied).price.panel == first
 }
 
 fn tooling(class: Str, panel: Str, layers: Positive = 2) -> Stock {
@@ -77,37 +84,33 @@ fn tooling(class: Str, panel: Str, layers: Positive = 2) -> Stock {
 }
 
 test "tooling that I have can make a dearer class the cheapest" {
-  way = shop.cheapest(board, no_stencils, tooling("fine", "large"), 5)
+  way = choose(board, 5, have: tooling("fine", "large"))
   expect (way.class, way.is_tooling_reused, way.cost_without_stencils()) == ("fine", true, 20)
 }
 
 test "tooling that I have is passed over if its panels cost more, or as much as an earlier class" {
   owned = tooling("standard", "small")
-  expect shop.cheapest(board, no_stencils, owned, 36).class == "standard"  // 90.00 against 120.00
-  expect shop.cheapest(board, no_stencils, owned, 45).class == "fine"      // Both cost 120.00.
-  expect not shop.cheapest(board, no_stencils, owned, 45).is_tooling_reused
+  expect choose(board, 36, have: owned).class == "standard"  // 90.00 against 120.00
+  expect choose(board, 45, have: owned).class == "fine"      // Both cost 120.00.
+  expect not choose(board, 45, have: owned).is_tooling_reused
 }
 
 test "tooling is reused only if its class, its panel and its layers all match" {
   owned =
     each(tooling("fine", "small"), tooling("standard", "large"), tooling("standard", "small", 4))
   quantity: Positive = each(5, 64)
-  expect shop.cheapest(board, no_stencils, owned, quantity)
-    == shop.cheapest(board, no_stencils, Stock {}, quantity)
+  expect choose(board, quantity, have: owned) == choose(board, quantity)
 }
 
 fn refusal(impossible: Board) -> Text {
-  _ = shop.cheapest(impossible, no_stencils, Stock {}, 5) catch e { return "{e}" }
+  _ = choose(impossible, 5) catch e { return "{e}" }
   "accepted"
 }
 
 test "a factory with no classes says so" {
-  expect BoardShop { ..shop, classes: Map() }.cheapest(
-    board,
-    no_stencils,
-    Stock {},
-    5,
-  ) fails NoClass(reason) and "{reason}" == "the factory lists no classes"
+  empty = BoardShop { ..shop, classes: Map() }
+  expect choose(board, 5, from: empty) fails NoClass(reason)
+    and "{reason}" == "the factory lists no classes"
 }
 
 test "a refusal says what stops each class" {
@@ -126,7 +129,7 @@ test "a refusal says what stops each class" {
 
 test "a class whose large panel is for other layers isn't said to have none" {
   long = Board { ..board, size: Outline { width: 150, height: 50 } }
-  expect shop.cheapest(long, no_stencils, Stock {}, 5).class == "fine"
+  expect choose(long, 5).class == "fine"
   expect not refusal(Board { ..long, layers: 4 }).contains("fine has no panel that's large enough;")
 }
 
@@ -156,9 +159,9 @@ fn is_true(words: Str, class: Class, wanted: Board) -> Bool {
 }
 
 type Layers = Int where 1 <= it <= 3
-type Side = Int where 1 <= it <= 250
+type Width = Int where 1 <= it <= 250
 
-test "a refusal's words are true" (rows: [(Layers, Bool)?; 3], layers: Layers, side: Side) {
+test "a refusal's words are true" (rows: [(Layers, Bool)?; 3], layers: Layers, width: Width) {
   class = Class {
     smallest: board.smallest,
     processes: ["via in pad"],
@@ -170,7 +173,8 @@ test "a refusal's words are true" (rows: [(Layers, Bool)?; 3], layers: Layers, s
     }),
   }
 
-  length = Length.units(side * 10_000)
+  one_class = BoardShop { ..shop, classes: Map.of_pairs([("it", class)]) }
+  length = Length.units(width * 10_000)
   plain = Board { ..board, layers, size: Outline { width: length, height: length } }
   for wanted in [
     plain,
@@ -179,12 +183,7 @@ test "a refusal's words are true" (rows: [(Layers, Bool)?; 3], layers: Layers, s
     Board { ..plain, smallest: Features { ..board.smallest, drill: 0.1 } },
     Board { ..plain, processes: ["via in pad", "flex"] },
   ] {
-    _ = BoardShop { ..shop, classes: Map.of_pairs([("it", class)]) }.cheapest(
-      wanted,
-      no_stencils,
-      Stock {},
-      5,
-    ) catch e {
+    _ = choose(wanted, 5, from: one_class) catch e {
       expect is_true("{e}".trim_prefix("no class can make this board: it "), class, wanted)
     }
   }
