@@ -42,9 +42,7 @@ proof fn boards_cost_no_more(
 
   // The larger run's way would do, without the panels that the smaller doesn't need.
   panels = (few + large.layout.boards - 1) / large.layout.boards
-  prove 1 <= panels <= large.panels
   cents = panels * large.price.per_panel.units
-  prove 0 <= cents <= large.panels_cost.units
   trimmed = Fabrication { ..large, panels, panels_cost: Money.units(cents) }
   prove makes_run(trimmed, shop, board, have, few)
 }

@@ -141,6 +141,8 @@ pub fn quote_run(job: Job, factory: Factory, quantity: Positive) -> Quote {
   proof plan_pays_for_spares(plan, job, factory)  // This saves the prover a long search.
   stencil_cents = stencil_need.cents_on(plan.fabrication.price.panel, job.have)
   Bills { one_time, per_board } = plan.itemize(stencil_cents, job, factory)
+
+  // The items of both bills add up to the sum of their totals.
   proof sum_join(one_time.items, per_board.items, item => item.amount.units)
   total = add_money(one_time.total, per_board.total)
   after = stock_after(job.have, plan)
